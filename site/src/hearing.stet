@@ -1,0 +1,98 @@
+// How much one step startles the sleeper, given what she expected and what she heard.
+import ./sounds { Loudness, Mix, Source }
+
+// The most that one source can startle her in one step: a full crash out of silence.
+pub const max_startle = 625
+
+pub type Startle = Int where 0 <= it <= max_startle
+
+// One step of the night. The speaker plays `heard`, and the sleeper is measured against it.
+pub data Beat { expected: Mix, heard: Mix }
+
+// The part of a sound that she was ready for.
+pub fn Beat.familiar(self, source: Source) -> Loudness {
+  min(@expected.level(source), @heard.level(source))
+}
+
+// The loudness below which this source is masked. Only the familiar part of a sound masks another,
+// or else two crashes at once would hide each other.
+pub fn Beat.cover(self, source: Source) -> Loudness {
+  claim every other: Source {
+    if can_mask(other, source) { result >= @familiar(other) }
+  }
+
+  claim result == 0 or any other: Source { can_mask(other, source) and result == @familiar(other) }
+
+  var loudest: Loudness = 0
+  for other in Source.all {
+    if can_mask(other, source) { loudest = max(loudest, @familiar(other)) }
+  }
+
+  loudest
+}
+
+fn can_mask(masker: Source, source: Source) -> Bool {
+  masker != source and masker.range == source.range
+}
+
+// The difference that she notices. It's positive for a sound that she didn't expect, and negative
+// for one that she missed.
+pub fn Beat.surprise(self, source: Source) -> Int {
+  cover = @cover(source)
+  max(@heard.level(source), cover) - max(@expected.level(source), cover)
+}
+
+pub fn Beat.startle(self, source: Source) -> Startle {
+  spec heard = @heard.level(source)
+  spec expected = @expected.level(source)
+
+  // Any change startles her unless it's wholly masked, and nothing else does.
+  claim (result == 0) == (heard == expected or max(heard, expected) <= @cover(source))
+
+  jolt(source, @surprise(source).abs())
+}
+
+// A jolt grows with the square of the surprise, which is why many small changes are gentler than
+// one large one. A hum has no sharp edge, so each of its steps counts for half.
+fn jolt(source: Source, surprise: Loudness) -> Startle {
+  squared = surprise * surprise
+  if source.kind == :hum { squared.ceil_div(32) } else { squared.ceil_div(16) }
+}
+
+// Whatever happens in the other pitch ranges, a source startles her just as much.
+pub proof fn only_its_own_range_matters(first: Beat, second: Beat, source: Source) {
+  require every other: Source {
+    if other.range == source.range {
+      first.heard.level(other) == second.heard.level(other)
+        and first.expected.level(other) == second.expected.level(other)
+    }
+  }
+
+  claim first.startle(source) == second.startle(source)
+}
+
+// A steady sound hides any change in its own range that's no louder than it is.
+pub proof fn a_steady_sound_masks(beat: Beat, masker: Source, source: Source) {
+  require masker != source and masker.range == source.range
+  require beat.heard.level(masker) == beat.expected.level(masker)
+  require max(beat.heard.level(source), beat.expected.level(source)) <= beat.heard.level(masker)
+  claim beat.startle(source) == 0
+}
+
+// Losing a sound is exactly as bad as gaining it.
+pub proof fn silence_startles_like_sound(before: Mix, after: Mix, source: Source) {
+  claim Beat { expected: before, heard: after }.startle(source)
+    == Beat { expected: after, heard: before }.startle(source)
+}
+
+// Masking never makes a change seem larger than it is.
+pub proof fn masking_does_no_harm(beat: Beat, source: Source) {
+  claim beat.surprise(source).abs()
+    <= (beat.heard.level(source) - beat.expected.level(source)).abs()
+}
+
+// However many sounds break a silence at once, she notices every one.
+pub proof fn new_sounds_hide_nothing(heard: Mix, source: Source) {
+  require heard.level(source) > 0
+  claim Beat { expected: Mix.silence(), heard }.startle(source) > 0
+}

@@ -1,0 +1,31 @@
+fn beat(expected: [(Source, Loudness)], heard: [(Source, Loudness)]) -> Beat {
+  Beat { expected: Mix.of(expected), heard: Mix.of(heard) }
+}
+
+test "a change that's twice as large startles four times as much" {
+  expect beat([], [(:radiator, 20)]).startle(:radiator) == 25
+  expect beat([], [(:radiator, 40)]).startle(:radiator) == 100
+  expect beat([(:radiator, 40)], [(:radiator, 60)]).startle(:radiator) == 25
+}
+
+test "a missing tick is a negative surprise, and startles all the same" {
+  missed = beat([(:clock, 40)], [])
+  expect missed.surprise(:clock) == -40 and missed.startle(:clock) == 100
+}
+
+test "a step of a hum counts for half" { expect beat([], [(:fan, 40)]).startle(:fan) == 50 }
+
+test "the fan covers the radiator, but not the tap or the refrigerator" {
+  noisy = beat([(:fan, 40)], [(:fan, 40), (:radiator, 40), (:tap, 40), (:fridge, 40)])
+  expect noisy.startle(:radiator) == 0
+  expect noisy.startle(:tap) == 100 and noisy.startle(:fridge) == 100
+}
+
+test "she hears only the part of a knock that rises above the fan" {
+  expect beat([(:fan, 40)], [(:fan, 40), (:radiator, 60)]).surprise(:radiator) == 20
+}
+
+test "a fan covers nothing if it has just started or just stopped" {
+  expect beat([], [(:fan, 40), (:radiator, 40)]).startle(:radiator) == 100
+  expect beat([(:fan, 40)], [(:radiator, 40)]).startle(:radiator) == 100
+}

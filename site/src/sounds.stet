@@ -1,0 +1,57 @@
+// Everything in the house that can make a sound, and the grid of time that it sounds on.
+
+pub const step_ms = 300
+pub const steps_per_bar = 8
+
+// A step's place in its bar.
+pub type Slot = Int where 0 <= it < steps_per_bar
+
+pub type Loudness = Int where 0 <= it <= 100
+
+pub table PitchRange | label: Str {
+  high               | "High"
+  middle             | "Middle"
+  low                | "Low"
+}
+
+// A rhythm strikes a few times a bar, a hum never lets up, and an accident is soon over.
+pub type Kind = rhythm | hum | accident
+
+// `noise` is the word for one of the source's sounds.
+pub table Source | label: Str      | noise: Str | range: PitchRange | kind: Kind {
+  clock          | "Clock"         | "tick"     | :high             | :rhythm
+  tap            | "Tap"           | "drip"     | :high             | :rhythm
+  chime          | "Wind chime"    | "jangle"   | :high             | :rhythm
+  radio          | "Radio"         | "hiss"     | :high             | :hum
+  pan            | "Pan"           | "crash"    | :high             | :accident
+  radiator       | "Radiator"      | "knock"    | :middle           | :rhythm
+  shutter        | "Shutter"       | "clack"    | :middle           | :rhythm
+  rocker         | "Rocking chair" | "creak"    | :middle           | :rhythm
+  fan            | "Fan"           | "whir"     | :middle           | :hum
+  books          | "Book pile"     | "clatter"  | :middle           | :accident
+  floor          | "Floor"         | "squeak"   | :middle           | :accident
+  fridge         | "Refrigerator"  | "shudder"  | :low              | :rhythm
+  pipe           | "Water pipe"    | "thump"    | :low              | :rhythm
+  furnace        | "Furnace"       | "rumble"   | :low              | :hum
+  door           | "Cellar door"   | "slam"     | :low              | :accident
+}
+
+pub const source_count = Source.all.size
+
+// The source's name in the middle of a sentence.
+pub fn Source.noun(self) -> Text { "the {@label.lower_ascii()}" }
+
+// How loud each source is during one step. A Mix holds either what sounded or what was expected.
+pub type Mix { levels: [Loudness; source_count] }
+
+pub fn Mix.silence() -> Mix { Mix { levels: [0; source_count] } }
+
+pub fn Mix.of(sounds: [(Source, Loudness)]) -> Mix {
+  var mix = Mix.silence()
+  for (source, loudness) in sounds { mix.set(source, loudness) }
+  mix
+}
+
+pub fn Mix.level(self, source: Source) -> Loudness { @levels[Int(source)] }
+
+pub fn Mix.set(edit self, source: Source, loudness: Loudness) { @levels[Int(source)] = loudness }
