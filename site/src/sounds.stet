@@ -1,4 +1,5 @@
 // Everything in the house that can make a sound, and the grid of time that it sounds on.
+import arrays
 
 pub const step_ms = 300
 pub const steps_per_bar = 8
@@ -50,6 +51,10 @@ pub fn Mix.of(sounds: [(Source, Loudness)]) -> Mix {
   var mix = Mix.silence()
   for (source, loudness) in sounds { mix.set(source, loudness) }
   mix
+}
+
+pub fn Mix.filled_by(level_of: fn(Source) -> Loudness) -> Mix {
+  Mix { levels: arrays.filled_by(index => level_of(Source.all[index])) }
 }
 
 pub fn Mix.level(self, source: Source) -> Loudness { @levels[Int(source)] }
