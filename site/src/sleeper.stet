@@ -1,0 +1,95 @@
+// The sleeper, who takes in the night one step at a time. What she hears is all that she's given.
+import ./hearing { Beat }
+import ./memory { Memory }
+import ./sounds { Mix, Source, steps_per_bar }
+import ./stirs { Stir, Stirs, max_awakenings, waking_unrest }
+import ./unrest { Cause, Unrest }
+
+// After waking she lies listening for this long. She goes on learning, but can't be startled.
+const steps_awake = 4 * steps_per_bar
+
+// A rhythm has to be this loud to be part of the music.
+pub const faintest_voice = 20
+
+// A voice may differ this much from what she expected, so that easing it by a notch keeps it in.
+const voice_leeway = 10
+
+// How one step went. `voices` are the sources that were part of the music.
+pub data Entry { beat: Beat, unrest: Int, is_awake: Bool, voices: List<Source> }
+
+pub type Sleeper {
+  pub readonly memory: Memory,
+  pub readonly unrest: Unrest = Unrest(),
+  pub readonly stirs: Stirs = Stirs(),
+  pub readonly diary: List<Entry> = [],
+  steps_until_asleep: Size = 0,
+}
+
+pub fn Sleeper.new(memory: Memory) -> Sleeper { Sleeper { memory } }
+
+pub fn Sleeper.is_awake(self) -> Bool { @steps_until_asleep > 0 }
+
+pub fn Sleeper.has_given_up(self) -> Bool { @stirs.awakenings.size == max_awakenings }
+
+pub fn Sleeper.hear(edit self, heard: Mix) {
+  proved require not @has_given_up()
+  claim @diary.size == old @diary.size + 1 and @diary[@diary.size - 1].beat.heard == heard
+
+  // She wakes exactly when her unrest reaches the limit.
+  claim @stirs.awakenings.size
+    == old @stirs.awakenings.size
+      + (if @diary[@diary.size - 1].unrest >= waking_unrest { 1 } else { 0 })
+
+  // Hearing just what she expected never disturbs her.
+  claim if heard == (old @memory).expected(old @diary.size % steps_per_bar) {
+    @diary[@diary.size - 1].unrest <= old @unrest.total
+  }
+
+  step = @diary.size
+  beat = Beat { expected: @memory.expected(step % steps_per_bar), heard }
+  @memory.learn(step % steps_per_bar, heard)
+
+  voices = voices_in(@diary[max(0, step + 1 - steps_per_bar)..].map(entry => entry.beat) + [beat])
+  if @is_awake() { @steps_until_asleep -= 1 } else { react(edit @unrest, beat, voices.size) }
+
+  unrest = @unrest.total
+  @stirs.note(step, @unrest)
+  if unrest >= waking_unrest {
+    @unrest = Unrest()
+    @steps_until_asleep = steps_awake
+  }
+
+  @diary.push(Entry { beat, unrest, is_awake: @is_awake(), voices })
+}
+
+fn react(edit unrest: Unrest, beat: Beat, voice_count: Size) {
+  claim unrest.total
+    == max(0, old unrest.total - relief(old unrest.total, voice_count))
+      + Source.all.sum(source => Int(beat.startle(source)))
+
+  unrest.ease(relief(unrest.total, voice_count))
+  for source in Source.all {
+    cause = Cause { source, change: if beat.surprise(source) > 0 { :sound } else { :silence } }
+    unrest.add(cause, beat.startle(source))
+  }
+}
+
+// How much unrest wears off in a step. Each voice of the music lulls her a little more.
+fn relief(unrest: Size, voice_count: Size) -> Size { 3 + unrest / 100 + voice_count }
+
+// A rhythm is part of the music once she has made it out for a whole bar, and all of that bar was
+// close to what she expected.
+fn voices_in(bar: [Beat]) -> List<Source> {
+  Source.all.filter(
+    source => source.kind == :rhythm
+      and bar.any(beat => stands_out(beat, source))
+      and bar.all(
+        beat => (beat.heard.level(source) - beat.expected.level(source)).abs() <= voice_leeway
+      )
+  )
+}
+
+fn stands_out(beat: Beat, source: Source) -> Bool {
+  loudness = beat.heard.level(source)
+  loudness >= faintest_voice and loudness > beat.cover(source)
+}

@@ -1,0 +1,57 @@
+import ./sounds { Loudness }
+
+// Plays bars in which these sounds come on every other step.
+fn Sleeper.hear_bars(edit self, count: Int, sounds: [(Source, Loudness)]) {
+  for step in 0..count * steps_per_bar {
+    if @has_given_up() { return }
+    @hear(if step % 2 == 0 { Mix.of(sounds) } else { Mix.silence() })
+  }
+}
+
+fn used_to(sounds: [(Source, Loudness)]) -> Sleeper {
+  (on, off) = (Mix.of(sounds), Mix.silence())
+  Sleeper(Memory.of([on, off, on, off, on, off, on, off]))
+}
+
+fn Sleeper.last_voices(self) -> List<Source> { @diary[@diary.size - 1].voices }
+
+test "a steady knock disturbs her at first, and then becomes part of the music" {
+  var sleeper = Sleeper(Memory.blank())
+  sleeper.hear_bars(1, [(:radiator, 40)])
+
+  // Each knock adds 100, and each step takes away 3 and a hundredth of what's there.
+  expect sleeper.diary.map(entry => entry.unrest) == [100, 96, 193, 189, 285, 280, 375, 369]
+  expect sleeper.last_voices() == []
+
+  sleeper.hear_bars(15, [(:radiator, 40)])
+  expect sleeper.unrest.total == 0 and sleeper.last_voices() == [:radiator]
+}
+
+test "sudden silence wakes her, and is named as the cause" {
+  var sleeper = used_to([(:clock, 70)])
+  sleeper.hear_bars(1, [(:fridge, 20)])
+  expect sleeper.stirs.awakenings.map(stir => stir.cause)
+    == [Cause { source: :clock, change: :silence }]
+}
+
+test "nothing startles her for four bars after she wakes" {
+  var sleeper = Sleeper(Memory.blank())
+  sleeper.hear_bars(1, [(:pan, 100), (:door, 100)])
+  sleeper.hear_bars(3, [(:books, 100)])
+  expect sleeper.is_awake() and sleeper.unrest.total == 0 and sleeper.stirs.awakenings.size == 1
+  sleeper.hear_bars(1, [(:books, 100), (:pipe, 100)])
+  expect sleeper.stirs.awakenings.map(stir => stir.step) == [0, 36]
+}
+
+test "a faint rhythm, a masked one and a hum aren't part of the music" {
+  sounds: List<(Source, Loudness)> = [(:clock, 10), (:radiator, 30), (:fan, 30), (:fridge, 20)]
+  var sleeper = used_to(sounds)
+  sleeper.hear_bars(2, sounds)
+  expect sleeper.last_voices() == [:fridge]
+}
+
+test "each voice helps her to settle" {
+  var sleeper = used_to([(:clock, 30), (:fridge, 30)])
+  sleeper.hear_bars(1, [(:clock, 30), (:fridge, 30), (:radiator, 40)])
+  expect sleeper.diary[1].unrest == 94
+}

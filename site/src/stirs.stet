@@ -1,0 +1,75 @@
+// The record of each time that the sleeper woke or nearly did.
+import ./unrest { Cause, Unrest }
+
+pub const waking_unrest = 1000
+pub const stirring_unrest = 600
+
+// A stir isn't over until her unrest is below this, so that hovering at the line counts only once.
+const settled_unrest = 500
+
+pub const max_awakenings = 3
+
+// The worst step of one spell of restlessness.
+pub data Stir { key step: Int, unrest: Int, cause: Cause }
+
+pub fn Stir.is_awakening(self) -> Bool { @unrest >= waking_unrest }
+
+pub type Stirs {
+  pub readonly awakenings: List<Stir>,
+  past_near_awakenings: List<Stir>,
+  // The stir that she hasn't yet settled from, which could still end either way.
+  pub readonly current: Stir?,
+}
+  claim @awakenings.size <= max_awakenings
+  claim if @current is some(stir) { stirring_unrest <= stir.unrest < waking_unrest }
+
+pub fn Stirs.new() -> Stirs {
+  Stirs { awakenings: [], past_near_awakenings: [], current: none }
+}
+
+// Takes note of how restless she is at one step.
+pub fn Stirs.note(edit self, step: Int, unrest: Unrest) {
+  proved require @awakenings.size < max_awakenings
+
+  // Each awakening names the main cause of her unrest at that step.
+  claim if unrest.total >= waking_unrest {
+    unrest.main_cause() is some(cause)
+      and @awakenings == old @awakenings + [Stir { step, unrest: unrest.total, cause }]
+  } else {
+    @awakenings == old @awakenings
+  }
+
+  // No near awakening is missed, understated or later forgotten.
+  claim if stirring_unrest <= unrest.total < waking_unrest {
+    @current is some(stir) and stir.unrest >= unrest.total
+  }
+
+  claim if unrest.total < waking_unrest and old @current is some(worst) {
+    @past_near_awakenings.has(worst) or (@current is some(stir) and stir.unrest >= worst.unrest)
+  }
+
+  claim every stir in old @past_near_awakenings { @past_near_awakenings.has(stir) }
+
+  if unrest.total < settled_unrest {
+    if @current.take() is some(worst) { @past_near_awakenings.push(worst) }
+    return
+  }
+
+  cause = unrest.main_cause() else panic("all unrest has a cause")
+  now = Stir { step, unrest: unrest.total, cause }
+  if now.is_awakening() {
+    @awakenings.push(now)
+    @current = none
+  } else if now.unrest >= stirring_unrest and now.unrest > (@current?.unrest else 0) {
+    @current = now
+  }
+}
+
+pub fn Stirs.near_awakenings(self) -> List<Stir> {
+  if @current is some(stir) { @past_near_awakenings + [stir] } else { @past_near_awakenings }
+}
+
+// Every awakening and near awakening, in the order that they happened.
+pub fn Stirs.in_order(self) -> List<Stir> {
+  (@near_awakenings() + @awakenings).sorted_by(stir => stir.step)
+}
