@@ -1,0 +1,119 @@
+// One noisy thing in the house: how it sounds, what goes wrong with it, and how it's tended.
+import random { Rng }
+import ./sounds { Kind, Loudness, Slot, Source, steps_per_bar }
+
+// A thing is turned up or down by this much at a time.
+pub const notch = 10
+
+const starting_level = 20
+const bump_loudness = 30
+const steps_between_swells = 2 * steps_per_bar
+
+pub table top_level(kind: Kind) -> Loudness {
+  :rhythm   => 70
+  :hum      => 50
+  :accident => 0
+}
+
+// Where a rhythm strikes when it's in time. The parts in each pitch range interlock, so each has a
+// step that no other can mask.
+pub fn pattern(source: Source) -> List<Slot> {
+  match source {
+    :clock => [0, 2, 4, 6]
+    :tap => [3, 6, 7]
+    :chime => [0, 1, 5]
+    :radiator => [0, 3, 6]
+    :shutter => [2, 5, 7]
+    :rocker => [0, 4]
+    :fridge => [0, 3, 4]
+    :pipe => [2, 6, 7]
+    :radio | :fan | :furnace | :pan | :books | :door | :floor => []
+  }
+}
+
+pub type Thing {
+  pub readonly source: Source,
+  // How loud it's set to be. At 0 it's off.
+  pub readonly level: Loudness,
+  // How many of its strikes land somewhere different in each bar.
+  pub readonly strays: Size = 0,
+  // The steps that are left before it falls, if it's an accident, or else before it stops dead.
+  pub readonly countdown: Int? = none,
+  steps_until_swell: Int? = none,
+  strikes: List<Slot> = [],
+  // A crash or a bump that's still dying away.
+  ringing: Loudness = 0,
+}
+
+pub fn Thing.new(source: Source, level: Loudness = 0) -> Thing { Thing { source, level } }
+
+pub fn Thing.is_on(self) -> Bool { @level > 0 }
+
+pub fn Thing.is_swelling(self) -> Bool { @steps_until_swell is not none }
+
+pub fn Thing.is_at_top(self) -> Bool { @level >= top_level(@source.kind) }
+
+pub fn Thing.is_out_of_time(self) -> Bool { @is_on() and @strays > 0 }
+
+pub fn Thing.is_troubled(self) -> Bool {
+  @is_swelling() or @is_out_of_time() or @countdown is not none
+}
+
+// Makes it sound out of time, and grow louder until it's turned up or down.
+pub fn Thing.act_up(edit self) {
+  @level = max(@level, starting_level)
+  @steps_until_swell = steps_between_swells
+  @slip()
+}
+
+pub fn Thing.slip(edit self) { @strays = pattern(@source).size }
+
+pub fn Thing.falter(edit self, steps: Int) { @countdown = steps }
+
+pub fn Thing.bump(edit self) { @ringing = max(@ringing, bump_loudness) }
+
+pub fn Thing.rescue(edit self) { @countdown = none }
+
+pub fn Thing.nudge(edit self) { @strays = max(0, @strays - 1) }
+
+// A thing that's turned off is still out of time when it's turned on again.
+pub fn Thing.turn_to(edit self, level: Int) {
+  @level = level.clamp(0, top_level(@source.kind))
+  @steps_until_swell = none
+  if not @is_on() and @source.kind != :accident { @countdown = none }
+}
+
+// Moves on by one step, and returns how loud it is during that step.
+pub fn Thing.play(edit self, slot: Slot, edit rng: Rng) -> Loudness {
+  if slot == 0 { @choose_strikes(edit rng) }
+  if count_down(edit @steps_until_swell) { @swell() }
+  if count_down(edit @countdown) { @give_way() }
+
+  is_sounding = @source.kind == :hum or @strikes.has(slot)
+  loudness = min(100, @ringing + (if is_sounding { @level } else { 0 }))
+  @ringing = if @ringing > bump_loudness { @ringing / 2 } else { 0 }
+  loudness
+}
+
+fn Thing.choose_strikes(edit self, edit rng: Rng) {
+  @strikes = pattern(@source)
+  for edit slot in @strikes[..@strays] {
+    slot = (slot + rng.between(-2, 2)).floor_mod(steps_per_bar)
+  }
+}
+
+fn Thing.swell(edit self) {
+  @turn_to(@level + notch)
+  if not @is_at_top() { @steps_until_swell = steps_between_swells }
+}
+
+fn Thing.give_way(edit self) {
+  if @source.kind == :accident { @ringing = 100 } else { @turn_to(0) }
+}
+
+// Returns true at the step when the timer runs out.
+fn count_down(edit timer: Int?) -> Bool {
+  steps = timer else return false
+  timer = if steps > 1 { steps - 1 } else { none }
+  timer is none
+}
