@@ -5,7 +5,7 @@ import ./sounds { Kind, Loudness, Slot, Source, steps_per_bar }
 // A thing is turned up or down by this much at a time.
 pub const notch = 10
 
-const starting_level = 20
+const starting_level = 30
 const bump_loudness = 30
 const steps_between_swells = 2 * steps_per_bar
 
@@ -35,6 +35,8 @@ pub type Thing {
   pub readonly source: Source,
   // How loud it's set to be. At 0 it's off.
   pub readonly level: Loudness,
+  // A rhythm can't be turned on until it has once started by itself.
+  pub readonly is_dormant: Bool,
   // How many of its strikes land somewhere different in each bar.
   pub readonly strays: Size = 0,
   // The steps that are left before it falls, if it's an accident, or else before it stops dead.
@@ -45,7 +47,9 @@ pub type Thing {
   ringing: Loudness = 0,
 }
 
-pub fn Thing.new(source: Source, level: Loudness = 0) -> Thing { Thing { source, level } }
+pub fn Thing.new(source: Source, level: Loudness = 0) -> Thing {
+  Thing { source, level, is_dormant: source.kind == :rhythm and level == 0 }
+}
 
 pub fn Thing.is_on(self) -> Bool { @level > 0 }
 
@@ -61,6 +65,7 @@ pub fn Thing.is_troubled(self) -> Bool {
 
 // Makes it sound out of time, and grow louder until it's turned up or down.
 pub fn Thing.act_up(edit self) {
+  @is_dormant = false
   @level = max(@level, starting_level)
   @steps_until_swell = steps_between_swells
   @slip()
@@ -78,6 +83,7 @@ pub fn Thing.nudge(edit self) { @strays = max(0, @strays - 1) }
 
 // A thing that's turned off is still out of time when it's turned on again.
 pub fn Thing.turn_to(edit self, level: Int) {
+  if @is_dormant { return }
   @level = level.clamp(0, top_level(@source.kind))
   @steps_until_swell = none
   if not @is_on() and @source.kind != :accident { @countdown = none }

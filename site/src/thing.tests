@@ -19,9 +19,15 @@ test "a new noise swells by a notch every two bars, up to its limit" {
   var radiator = Thing(:radiator)
   radiator.act_up()
   _ = radiator.play_bars(4)
-  expect radiator.level == 40
+  expect radiator.level == 50
   _ = radiator.play_bars(20)
   expect radiator.level == 70 and not radiator.is_swelling()
+}
+
+test "a rhythm can't be turned on before it has started by itself" {
+  var tap = Thing(:tap)
+  tap.turn_to(20)
+  expect not tap.is_on()
 }
 
 test "easing a noise down stops it from swelling" {

@@ -1,0 +1,77 @@
+// All the things in the house, and the troubles that the weather brings them.
+import random { Rng }
+import ./sounds { Mix, Source, steps_per_bar }
+import ./thing { Thing }
+
+pub const bars_per_night = 84
+
+// Nothing new goes wrong in the last few bars, so that a good night's music can play out.
+const last_troubled_bar = 74
+
+// Something goes wrong every `trouble_bars`. Every `newcomer_bars` that's a new noise, until
+// `newcomers` of them have started.
+pub table Weather | label: Str      | trouble_bars: Int | newcomer_bars: Int | newcomers: Int {
+  still           | "A still night" | 6                 | 12                 | 5
+  frost           | "First frost"   | 3                 | 9                  | 6
+  gale            | "The gale"      | 2                 | 8                  | 7
+}
+
+const arrival_order: List<Source> = [:radiator, :fridge, :tap, :rocker, :chime, :pipe, :shutter]
+
+// There's this much warning before something falls or stops, which is enough to tiptoe anywhere.
+pub const warning_steps = 4 * steps_per_bar
+
+pub type House { pub readonly weather: Weather, pub readonly things: List<Thing>, rng: Rng }
+
+// At bedtime only the clock is going.
+pub fn House.new(weather: Weather, seed: Int) -> House {
+  things = Source.all[..].map(source => Thing(source, level: if source == :clock { 50 } else { 0 }))
+  House { weather, things, rng: random.new(seed) }
+}
+
+pub fn House.thing(self, source: Source) -> edit Thing { @things[Int(source)] }
+
+// Moves on to this step of the night, and returns all that sounds during it.
+pub fn House.play(edit self, step: Size) -> Mix {
+  slot = step % steps_per_bar
+  if slot == 0 { @make_trouble(step / steps_per_bar) }
+
+  var mix = Mix.silence()
+  for edit thing in @things { mix.set(thing.source, thing.play(slot, edit @rng)) }
+  mix
+}
+
+fn House.make_trouble(edit self, bar: Size) {
+  if bar % @weather.trouble_bars != 1 or bar > last_troubled_bar { return }
+
+  newcomer = bar / @weather.newcomer_bars
+  if bar % @weather.newcomer_bars == 1 and newcomer < @weather.newcomers {
+    @thing(arrival_order[newcomer]).act_up()
+  } else if @rng.choice(@things.filter(can_go_wrong)) is some(victim) {
+    @upset(victim.source)
+  }
+}
+
+fn can_go_wrong(thing: Thing) -> Bool {
+  is_in_play = match thing.source.kind {
+    :rhythm => not thing.is_dormant
+    :hum => thing.is_on()
+    :accident => thing.source != :floor
+  }
+
+  is_in_play and not thing.is_troubled()
+}
+
+fn House.upset(edit self, source: Source) {
+  roll = @rng.below(3)
+  edit thing = @thing(source)
+  if source.kind != :rhythm {
+    thing.falter(warning_steps)
+  } else if roll == 0 or not thing.is_on() {
+    thing.act_up()
+  } else if source is :clock | :fridge {
+    thing.falter(warning_steps)
+  } else {
+    thing.slip()
+  }
+}
