@@ -23,7 +23,7 @@ pub data Spot { x: F64, y: F64 }
 
 table placement(source: Source) -> (Story, F64) {
   :shutter  => (:attic, 215.0)
-  :books    => (:attic, 335.0)
+  :vase     => (:attic, 335.0)
   :rocker   => (:attic, 570.0)
   :chime    => (:attic, 695.0)
   :fan      => (:upstairs, 345.0)

@@ -35,13 +35,11 @@ fn can_mask(masker: Source, source: Source) -> Bool {
   masker != source and masker.range == source.range
 }
 
-// The difference that she notices. It's positive for a sound that she didn't expect, and negative
-// for one that she missed.
-pub fn Beat.surprise(self, source: Source) -> Int {
-  cover = @cover(source)
-  max(@heard.level(source), cover) - max(@expected.level(source), cover)
-}
+// This is positive for a sound that she didn't expect, and negative for one that she missed.
+pub fn Beat.surprise(self, source: Source) -> Int { @heard.level(source) - @expected.level(source) }
 
+// A startle grows with the square of the surprise, which is why many small changes are gentler than
+// one large one. But she can't notice more of a sound's energy than rises above its cover.
 pub fn Beat.startle(self, source: Source) -> Startle {
   spec heard = @heard.level(source)
   spec expected = @expected.level(source)
@@ -49,15 +47,15 @@ pub fn Beat.startle(self, source: Source) -> Startle {
   // Any change startles her unless it's wholly masked, and nothing else does.
   claim (result == 0) == (heard == expected or max(heard, expected) <= @cover(source))
 
-  jolt(source, @surprise(source).abs())
+  peak = max(@heard.level(source), @expected.level(source))
+  exposed = max(0, energy(peak) - energy(@cover(source)))
+  noticed = min(energy(@surprise(source).abs()), exposed)
+
+  // A hum has no sharp edge, so each of its steps counts for half.
+  if source.kind == :hum { noticed.ceil_div(32) } else { noticed.ceil_div(16) }
 }
 
-// A jolt grows with the square of the surprise, which is why many small changes are gentler than
-// one large one. A hum has no sharp edge, so each of its steps counts for half.
-fn jolt(source: Source, surprise: Loudness) -> Startle {
-  squared = surprise * surprise
-  if source.kind == :hum { squared.ceil_div(32) } else { squared.ceil_div(16) }
-}
+fn energy(loudness: Loudness) -> Int { loudness * loudness }
 
 // Whatever happens in the other pitch ranges, a source startles her just as much.
 pub proof fn only_its_own_range_matters(first: Beat, second: Beat, source: Source) {
@@ -85,10 +83,12 @@ pub proof fn silence_startles_like_sound(before: Mix, after: Mix, source: Source
     == Beat { expected: after, heard: before }.startle(source)
 }
 
-// Masking never makes a change seem larger than it is.
-pub proof fn masking_does_no_harm(beat: Beat, source: Source) {
-  claim beat.surprise(source).abs()
-    <= (beat.heard.level(source) - beat.expected.level(source)).abs()
+// A change never startles her more among other sounds than it would with nothing to cover it.
+pub proof fn masking_does_no_harm(covered: Beat, bare: Beat, source: Source) {
+  require bare.cover(source) == 0
+  require covered.heard.level(source) == bare.heard.level(source)
+  require covered.expected.level(source) == bare.expected.level(source)
+  claim covered.startle(source) <= bare.startle(source)
 }
 
 // However many sounds break a silence at once, she notices every one.

@@ -22,7 +22,7 @@ test "the fan covers the radiator, but not the tap or the refrigerator" {
 }
 
 test "she hears only the part of a knock that rises above the fan" {
-  expect beat([(:fan, 40)], [(:fan, 40), (:radiator, 60)]).surprise(:radiator) == 20
+  expect beat([(:fan, 40)], [(:fan, 40), (:radiator, 60)]).startle(:radiator) == 125
 }
 
 test "a fan covers nothing if it has just started or just stopped" {

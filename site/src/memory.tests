@@ -1,20 +1,26 @@
-test "she learns a knock where it falls in the bar, and forgets it once it stops" {
-  var memory = Memory.blank(), expectations = List<Int>()
-  for loudness in [50, 50, 50, 0, 0] {
+// What she expects after each of these hearings, which are a bar apart.
+fn expectations(hearings: [Loudness]) -> List<Int> {
+  var memory = Memory.of([Mix.silence(); steps_per_bar]), levels = List<Int>()
+  for loudness in hearings {
     memory.learn(3, Mix.of([(:radiator, loudness)]))
-    expectations.push(memory.expected(3).level(:radiator))
+    levels.push(memory.expected(3).level(:radiator))
   }
 
-  expect expectations == [20, 32, 40, 24, 14]
-  expect memory.expected(2) == Mix.silence()
+  levels
 }
 
+test "she learns a knock that repeats, and forgets it once it stops" {
+  expect expectations([50, 50, 50, 50, 0, 0]) == [0, 20, 32, 40, 24, 14]
+}
+
+test "she doesn't wait for a single crash to come again" { expect expectations([100, 0]) == [0, 0] }
+
 // The widest gap closes as 100, 60, 36, 21, 12, 7, 4, 2, 1, 0.
-test "whatever repeats is learned exactly within nine bars" {
+test "whatever repeats is learned exactly within nine repeats" {
   for start in 0..=100 {
     for heard in 0..=100 {
       var expected: Loudness = start
-      for _ in 0..9 { expected = adapt(expected, heard) }
+      for _ in 0..9 { expected = adapt(expected, heard, heard) }
       expect expected == heard
     }
   }

@@ -16,14 +16,14 @@ fn used_to(sounds: [(Source, Loudness)]) -> Sleeper {
 fn Sleeper.last_voices(self) -> List<Source> { @diary[@diary.size - 1].voices }
 
 test "a steady knock disturbs her at first, and then becomes part of the music" {
-  var sleeper = Sleeper(Memory.blank())
+  var sleeper = used_to([])
   sleeper.hear_bars(1, [(:radiator, 40)])
 
   // Each knock adds 100, and each step takes away 3 and a hundredth of what's there.
   expect sleeper.diary.map(entry => entry.unrest) == [100, 96, 193, 189, 285, 280, 375, 369]
   expect sleeper.last_voices() == []
 
-  sleeper.hear_bars(15, [(:radiator, 40)])
+  sleeper.hear_bars(19, [(:radiator, 40)])
   expect sleeper.unrest.total == 0 and sleeper.last_voices() == [:radiator]
 }
 
@@ -35,11 +35,11 @@ test "sudden silence wakes her, and is named as the cause" {
 }
 
 test "nothing startles her for four bars after she wakes" {
-  var sleeper = Sleeper(Memory.blank())
+  var sleeper = used_to([])
   sleeper.hear_bars(1, [(:pan, 100), (:door, 100)])
-  sleeper.hear_bars(3, [(:books, 100)])
+  sleeper.hear_bars(3, [(:vase, 100)])
   expect sleeper.is_awake() and sleeper.unrest.total == 0 and sleeper.stirs.awakenings.size == 1
-  sleeper.hear_bars(1, [(:books, 100), (:pipe, 100)])
+  sleeper.hear_bars(1, [(:vase, 100), (:pipe, 100)])
   expect sleeper.stirs.awakenings.map(stir => stir.step) == [0, 36]
 }
 

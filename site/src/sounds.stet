@@ -24,12 +24,12 @@ pub table Source | label: Str      | noise: Str | range: PitchRange | kind: Kind
   tap            | "Tap"           | "drip"     | :high             | :rhythm
   chime          | "Wind chime"    | "jangle"   | :high             | :rhythm
   radio          | "Radio"         | "hiss"     | :high             | :hum
-  pan            | "Pan"           | "crash"    | :high             | :accident
+  vase           | "Vase"          | "smash"    | :high             | :accident
   radiator       | "Radiator"      | "knock"    | :middle           | :rhythm
   shutter        | "Shutter"       | "clack"    | :middle           | :rhythm
   rocker         | "Rocking chair" | "creak"    | :middle           | :rhythm
   fan            | "Fan"           | "whir"     | :middle           | :hum
-  books          | "Book pile"     | "clatter"  | :middle           | :accident
+  pan            | "Pan"           | "crash"    | :middle           | :accident
   floor          | "Floor"         | "squeak"   | :middle           | :accident
   fridge         | "Refrigerator"  | "shudder"  | :low              | :rhythm
   pipe           | "Water pipe"    | "thump"    | :low              | :rhythm

@@ -27,7 +27,7 @@ pub fn pattern(source: Source) -> List<Slot> {
     :rocker => [0, 4]
     :fridge => [0, 3, 4]
     :pipe => [2, 6, 7]
-    :radio | :fan | :furnace | :pan | :books | :door | :floor => []
+    :radio | :fan | :furnace | :pan | :vase | :door | :floor => []
   }
 }
 

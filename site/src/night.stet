@@ -1,0 +1,124 @@
+// One whole night: the house sounds, the sleeper listens, and the player goes from thing to thing.
+import ./floor_plan { Walker }
+import ./house { House, Weather, bars_per_night }
+import ./memory { Memory }
+import ./sleeper { Sleeper }
+import ./sounds { Mix, Source, step_ms, steps_per_bar }
+import ./thing { Thing, notch }
+
+pub const steps_per_night = bars_per_night * steps_per_bar
+
+// The pulse comes twice a bar, and a nudge has to land near it. There's more room after it than
+// before, since sound takes a moment to reach the player.
+pub const pulse_ms = step_ms * steps_per_bar / 2
+const earliest_nudge_ms = 160
+const latest_nudge_ms = 260
+
+pub type Ending = dawn | gave_up
+
+pub type Move = go_to(Source) | hurry | softer | louder | stop | nudge | rescue
+
+// The player's latest nudge, and the pulse that it was nearest to.
+pub data Nudge { source: Source, pulse: Int, is_on_time: Bool }
+
+pub type Night {
+  pub readonly house: House,
+  pub readonly sleeper: Sleeper,
+  pub readonly walker: Walker = Walker(),
+  pub readonly elapsed_ms: Size = 0,
+  pub readonly last_nudge: Nudge? = none,
+}
+  claim @sleeper.diary.size <= steps_per_night
+
+pub fn Night.new(weather: Weather, seed: Int) -> Night {
+  house = House(weather, seed)
+  Night { house, sleeper: Sleeper(used_to(house)) }
+}
+
+// She goes to bed already knowing how the house's first bar sounds.
+fn used_to(take evening: House) -> Memory {
+  var bar = [Mix.silence(); steps_per_bar]
+  for slot in 0..steps_per_bar { bar[slot] = evening.play(slot) }
+  Memory.of(bar)
+}
+
+pub fn Night.ending(self) -> Ending? {
+  claim (result == some(Ending.gave_up)) == (@sleeper.stirs.awakenings.size == 3)
+
+  if @sleeper.has_given_up() { return :gave_up }
+  if @sleeper.diary.size == steps_per_night { :dawn } else { none }
+}
+
+pub fn Night.advance(edit self, ms: Size) {
+  // Once the night has ended, nothing more happens in it.
+  claim if old @ending() is not none { identical(self, old self) }
+
+  if @ending() is not none { return }
+  @elapsed_ms += ms
+  @walker.walk(F64(ms) / 1000.0)
+  while @ending() is none and @sleeper.diary.size * step_ms <= @elapsed_ms {
+    if @walker.is_hurrying { @house.thing(:floor).bump() }
+    @sleeper.hear(@house.play(@sleeper.diary.size))
+  }
+}
+
+pub fn Night.thing_in_reach(self) -> Thing? { @house.thing(try @walker.reached()) }
+
+pub fn Night.allows(self, move: Move) -> Bool {
+  if @ending() is not none { return false }
+  reached = @thing_in_reach()
+  match move {
+    :go_to(_) => true
+    :hurry => @walker.is_walking()
+    :softer | :stop => reached is some(thing) and thing.is_on()
+    :louder => reached is some(thing) and not thing.is_dormant and not thing.is_at_top()
+    :nudge => reached is some(thing) and thing.is_out_of_time()
+    :rescue => reached is some(thing) and thing.countdown is not none
+  }
+}
+
+pub fn Night.make(edit self, move: Move) {
+  // A move can reach the sleeper only through the sounds that follow from it.
+  claim identical(@sleeper, old @sleeper)
+
+  if not @allows(move) { return }
+  match move {
+    :go_to(source) => @walker.head_for(source)
+    :hurry => @walker.toggle_hurry()
+    :softer => @turn_by(-notch)
+    :louder => @turn_by(notch)
+    :stop => @house.thing(@reached()).turn_to(0)
+    :nudge => @nudge()
+    :rescue => @house.thing(@reached()).rescue()
+  }
+}
+
+fn Night.reached(self) -> Source { @walker.reached() else panic("nothing is in reach") }
+
+fn Night.turn_by(edit self, change: Int) {
+  edit thing = @house.thing(@reached())
+  thing.turn_to(thing.level + change)
+}
+
+// A nudge off the pulse bumps the thing. A second one on the same pulse is just ignored, so that a
+// double click costs nothing.
+fn Night.nudge(edit self) {
+  nudge = Nudge { source: @reached(), pulse: @nearest_pulse(), is_on_time: @is_on_pulse() }
+  if @last_nudge == nudge { return }
+  @last_nudge = nudge
+  edit thing = @house.thing(nudge.source)
+  if nudge.is_on_time { thing.nudge() } else { thing.bump() }
+}
+
+pub fn Night.nearest_pulse(self) -> Int { (@elapsed_ms + pulse_ms / 2) / pulse_ms }
+
+pub fn Night.is_on_pulse(self) -> Bool {
+  -earliest_nudge_ms <= @elapsed_ms - @nearest_pulse() * pulse_ms <= latest_nudge_ms
+}
+
+// The night runs from 11 pm to 6 am, at five minutes a bar.
+pub fn time_at(step: Size) -> Text {
+  minutes = step * 5 / steps_per_bar
+  hour = (10 + minutes / 60) % 12 + 1
+  "{hour}:{(minutes % 60).zero_pad(2)} {if minutes < 60 { "pm" } else { "am" }}"
+}

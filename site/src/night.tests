@@ -1,0 +1,80 @@
+import ./unrest { Cause, Change }
+
+expect [0, 95, 96, 200, 672].map(step => time_at(step))
+  == ["11:00 pm", "11:59 pm", "12:00 am", "1:05 am", "6:00 am"]
+
+// The player has reached this thing 2.4 seconds in, on the pulse when the radiator starts.
+fn standing_at(source: Source) -> Night {
+  var night = Night(:still, 1)
+  night.make(:go_to(source))
+  night.advance(2400)
+  night
+}
+
+test "the clock alone doesn't disturb her" {
+  var night = Night(:still, 1)
+  night.advance(2399)
+  expect night.sleeper.diary.map(entry => entry.unrest) == [0; 8]
+}
+
+test "a thing can't be tended from across the room" {
+  var night = Night(:still, 1)
+  night.make(:go_to(:clock))
+  night.make(:stop)
+  expect night.house.thing(:clock).level == 50
+}
+
+test "a nudge works only near the pulse" {
+  (wait_ms, strays) = each((0, 2), (260, 2), (261, 3), (1039, 3), (1040, 2))
+  var night = standing_at(:radiator)
+  night.advance(wait_ms)
+  night.make(:nudge)
+  night.make(:nudge)
+  expect night.house.thing(:radiator).strays == strays
+}
+
+test "a nudge off the pulse makes a noise" {
+  var night = standing_at(:radiator)
+  night.advance(600)
+  var untouched = copy night
+  night.make(:nudge)
+  night.advance(300)
+  untouched.advance(300)
+  expect night.last_heard(:radiator) == untouched.last_heard(:radiator) + 30
+}
+
+fn Night.last_heard(self, source: Source) -> Int {
+  @sleeper.diary[@sleeper.diary.size - 1].beat.heard.level(source)
+}
+
+test "the floor squeaks only for someone in a hurry" {
+  var night = Night(:still, 1)
+  night.make(:go_to(:chime))
+  night.advance(300)
+  expect night.last_heard(:floor) == 0
+  night.make(:hurry)
+  night.advance(300)
+  expect night.last_heard(:floor) == 30
+}
+
+test "stopping the clock is about as bad as dropping the pan" {
+  (source, change) = each((Source.clock, Change.silence), (Source.pan, Change.sound))
+  var house = House(:still, 1)
+  var sleeper = Sleeper(used_to(house))
+  house.thing(source).falter(1)
+
+  // Playing the first bar over and over keeps the weather out of it.
+  for step in 0..32 {
+    if not sleeper.has_given_up() { sleeper.hear(house.play(step % steps_per_bar)) }
+  }
+
+  [stir] = sleeper.stirs.in_order() else panic("she should stir once")
+  expect stir.cause == Cause { source, change } and 700 < stir.unrest < 820
+}
+
+test "a house that nobody tends wakes her three times" (weather: Weather, seed: u8) {
+  var night = Night(weather, seed)
+  night.advance(steps_per_night * step_ms)
+  expect night.ending() == :gave_up
+  expect night.sleeper.stirs.awakenings[2].step == night.sleeper.diary.size - 1
+}
