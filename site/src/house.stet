@@ -9,11 +9,11 @@ pub const bars_per_night = 84
 const last_troubled_bar = 74
 
 // Something goes wrong every `trouble_bars`. Every `newcomer_bars` that's a new noise, until
-// `newcomers` of them have started.
-pub table Weather | label: Str      | trouble_bars: Int | newcomer_bars: Int | newcomers: Int {
-  still           | "A still night" | 6                 | 12                 | 5
-  frost           | "First frost"   | 3                 | 9                  | 6
-  gale            | "The gale"      | 2                 | 8                  | 7
+// `newcomers` of them have started. A noise that acts up grows by a notch every `swell_bars`.
+pub table Weather | trouble_bars: Int | newcomer_bars: Int | newcomers: Int | swell_bars: Int {
+  still           | 6                 | 12                 | 5              | 5
+  frost           | 4                 | 8                  | 6              | 3
+  gale            | 3                 | 9                  | 7              | 2
 }
 
 const arrival_order: List<Source> = [:radiator, :fridge, :tap, :rocker, :chime, :pipe, :shutter]
@@ -25,7 +25,7 @@ pub type House { pub readonly weather: Weather, pub readonly things: List<Thing>
 
 // At bedtime only the clock is going.
 pub fn House.new(weather: Weather, seed: Int) -> House {
-  things = Source.all[..].map(source => Thing(source, level: if source == :clock { 50 } else { 0 }))
+  things = Source.all[..].map(source => Thing(source, level: if source == :clock { 60 } else { 0 }))
   House { weather, things, rng: random.new(seed) }
 }
 
@@ -46,7 +46,7 @@ fn House.make_trouble(edit self, bar: Size) {
 
   newcomer = bar / @weather.newcomer_bars
   if bar % @weather.newcomer_bars == 1 and newcomer < @weather.newcomers {
-    @thing(arrival_order[newcomer]).act_up()
+    @thing(arrival_order[newcomer]).act_up(@weather.swell_bars)
   } else if @rng.choice(@things.filter(can_go_wrong)) is some(victim) {
     @upset(victim.source)
   }
@@ -63,15 +63,15 @@ fn can_go_wrong(thing: Thing) -> Bool {
 }
 
 fn House.upset(edit self, source: Source) {
-  roll = @rng.below(3)
+  is_mild = @rng.chance(0.5)
   edit thing = @thing(source)
-  if source.kind != :rhythm {
+  if source.kind == :rhythm and not thing.is_on() {
+    thing.act_up(@weather.swell_bars)
+  } else if source.kind != :rhythm or source == :clock or (source == :fridge and is_mild) {
     thing.falter(warning_steps)
-  } else if roll == 0 or not thing.is_on() {
-    thing.act_up()
-  } else if source is :clock | :fridge {
-    thing.falter(warning_steps)
-  } else {
+  } else if is_mild {
     thing.slip()
+  } else {
+    thing.act_up(@weather.swell_bars)
   }
 }

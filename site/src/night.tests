@@ -21,7 +21,7 @@ test "a thing can't be tended from across the room" {
   var night = Night(:still, 1)
   night.make(:go_to(:clock))
   night.make(:stop)
-  expect night.house.thing(:clock).level == 50
+  expect night.house.thing(:clock).level == 60
 }
 
 test "a nudge works only near the pulse" {
@@ -57,8 +57,9 @@ test "the floor squeaks only for someone in a hurry" {
   expect night.last_heard(:floor) == 30
 }
 
-test "stopping the clock is about as bad as dropping the pan" {
-  (source, change) = each((Source.clock, Change.silence), (Source.pan, Change.sound))
+test "stopping the clock is even worse than dropping the pan" {
+  (source, change, peak) =
+    each((Source.clock, Change.silence, 971), (Source.pan, Change.sound, 783))
   var house = House(:still, 1)
   var sleeper = Sleeper(used_to(house))
   house.thing(source).falter(1)
@@ -69,7 +70,7 @@ test "stopping the clock is about as bad as dropping the pan" {
   }
 
   [stir] = sleeper.stirs.in_order() else panic("she should stir once")
-  expect stir.cause == Cause { source, change } and 700 < stir.unrest < 820
+  expect stir.cause == Cause { source, change } and stir.unrest == peak
 }
 
 test "a house that nobody tends wakes her three times" (weather: Weather, seed: u8) {

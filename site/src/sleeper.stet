@@ -31,6 +31,12 @@ pub fn Sleeper.is_awake(self) -> Bool { @steps_until_asleep > 0 }
 
 pub fn Sleeper.has_given_up(self) -> Bool { @stirs.awakenings.size == max_awakenings }
 
+pub fn Sleeper.voices(self) -> List<Source> { @diary.last()?.voices else [] }
+
+pub fn latest_beats(diary: [Entry], count: Size) -> List<Beat> {
+  diary[max(0, diary.size - count)..].map(entry => entry.beat)
+}
+
 pub fn Sleeper.hear(edit self, heard: Mix) {
   proved require not @has_given_up()
   claim @diary.size == old @diary.size + 1 and @diary[@diary.size - 1].beat.heard == heard
@@ -49,7 +55,7 @@ pub fn Sleeper.hear(edit self, heard: Mix) {
   beat = Beat { expected: @memory.expected(step % steps_per_bar), heard }
   @memory.learn(step % steps_per_bar, heard)
 
-  voices = voices_in(@diary[max(0, step + 1 - steps_per_bar)..].map(entry => entry.beat) + [beat])
+  voices = voices_in(latest_beats(@diary, steps_per_bar - 1) + [beat])
   if @is_awake() { @steps_until_asleep -= 1 } else { react(edit @unrest, beat, voices.size) }
 
   unrest = @unrest.total
@@ -75,7 +81,7 @@ fn react(edit unrest: Unrest, beat: Beat, voice_count: Size) {
 }
 
 // How much unrest wears off in a step. Each voice of the music lulls her a little more.
-fn relief(unrest: Size, voice_count: Size) -> Size { 3 + unrest / 100 + voice_count }
+fn relief(unrest: Size, voice_count: Size) -> Size { 5 + unrest / 50 + voice_count }
 
 // A rhythm is part of the music once she has made it out for a whole bar, and all of that bar was
 // close to what she expected.

@@ -19,8 +19,8 @@ test "a steady knock disturbs her at first, and then becomes part of the music" 
   var sleeper = used_to([])
   sleeper.hear_bars(1, [(:radiator, 40)])
 
-  // Each knock adds 100, and each step takes away 3 and a hundredth of what's there.
-  expect sleeper.diary.map(entry => entry.unrest) == [100, 96, 193, 189, 285, 280, 375, 369]
+  // Each knock adds 100, and each step takes away 5 and a fiftieth of what's there.
+  expect sleeper.diary.map(entry => entry.unrest) == [100, 93, 187, 179, 271, 261, 351, 339]
   expect sleeper.last_voices() == []
 
   sleeper.hear_bars(19, [(:radiator, 40)])
@@ -53,5 +53,5 @@ test "a faint rhythm, a masked one and a hum aren't part of the music" {
 test "each voice helps her to settle" {
   var sleeper = used_to([(:clock, 30), (:fridge, 30)])
   sleeper.hear_bars(1, [(:clock, 30), (:fridge, 30), (:radiator, 40)])
-  expect sleeper.diary[1].unrest == 94
+  expect sleeper.diary[1].unrest == 91
 }

@@ -2,10 +2,10 @@
 import ./unrest { Cause, Unrest }
 
 pub const waking_unrest = 1000
-pub const stirring_unrest = 600
+pub const stirring_unrest = 500
 
 // A stir isn't over until her unrest is below this, so that hovering at the line counts only once.
-const settled_unrest = 500
+const settled_unrest = 400
 
 pub const max_awakenings = 3
 

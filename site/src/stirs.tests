@@ -12,14 +12,14 @@ fn peaks(levels: [Int]) -> List<(Int, Int)> {
 }
 
 test "a near awakening begins at the line, and is recorded at its peak" {
-  expect peaks([0, 599, 0]) == []
-  expect peaks([0, 600, 0]) == [(1, 600)]
+  expect peaks([0, 499, 0]) == []
+  expect peaks([0, 500, 0]) == [(1, 500)]
   expect peaks([650, 999, 700, 0]) == [(1, 999)]
 }
 
 test "hovering at the line is one near awakening, but settling in between makes two" {
-  expect peaks([610, 500, 620, 0]) == [(2, 620)]
-  expect peaks([610, 499, 620, 0]) == [(0, 610), (2, 620)]
+  expect peaks([510, 400, 520, 0]) == [(2, 520)]
+  expect peaks([510, 399, 520, 0]) == [(0, 510), (2, 520)]
 }
 
 test "a stir that wakes her isn't also a near awakening, and one that's still going is" {

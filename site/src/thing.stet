@@ -5,9 +5,8 @@ import ./sounds { Kind, Loudness, Slot, Source, steps_per_bar }
 // A thing is turned up or down by this much at a time.
 pub const notch = 10
 
-const starting_level = 30
+const starting_level = 40
 const bump_loudness = 30
-const steps_between_swells = 2 * steps_per_bar
 
 pub table top_level(kind: Kind) -> Loudness {
   :rhythm   => 70
@@ -41,6 +40,7 @@ pub type Thing {
   pub readonly strays: Size = 0,
   // The steps that are left before it falls, if it's an accident, or else before it stops dead.
   pub readonly countdown: Int? = none,
+  steps_between_swells: Int = 0,
   steps_until_swell: Int? = none,
   strikes: List<Slot> = [],
   // A crash or a bump that's still dying away.
@@ -64,10 +64,11 @@ pub fn Thing.is_troubled(self) -> Bool {
 }
 
 // Makes it sound out of time, and grow louder until it's turned up or down.
-pub fn Thing.act_up(edit self) {
+pub fn Thing.act_up(edit self, swell_bars: Int) {
   @is_dormant = false
   @level = max(@level, starting_level)
-  @steps_until_swell = steps_between_swells
+  @steps_between_swells = swell_bars * steps_per_bar
+  @steps_until_swell = @steps_between_swells
   @slip()
 }
 
@@ -110,7 +111,7 @@ fn Thing.choose_strikes(edit self, edit rng: Rng) {
 
 fn Thing.swell(edit self) {
   @turn_to(@level + notch)
-  if not @is_at_top() { @steps_until_swell = steps_between_swells }
+  if not @is_at_top() { @steps_until_swell = @steps_between_swells }
 }
 
 fn Thing.give_way(edit self) {

@@ -17,9 +17,9 @@ test "a rhythm repeats its pattern, and a hum fills the bar" {
 
 test "a new noise swells by a notch every two bars, up to its limit" {
   var radiator = Thing(:radiator)
-  radiator.act_up()
+  radiator.act_up(2)
   _ = radiator.play_bars(4)
-  expect radiator.level == 50
+  expect radiator.level == 60
   _ = radiator.play_bars(20)
   expect radiator.level == 70 and not radiator.is_swelling()
 }
@@ -32,7 +32,7 @@ test "a rhythm can't be turned on before it has started by itself" {
 
 test "easing a noise down stops it from swelling" {
   var radiator = Thing(:radiator, level: 40)
-  radiator.act_up()
+  radiator.act_up(2)
   radiator.turn_to(30)
   _ = radiator.play_bars(8)
   expect radiator.level == 30

@@ -1,0 +1,91 @@
+// What each thing needs from the player, and how to say so.
+import ./night { Night }
+import ./sleeper { faintest_voice }
+import ./sounds { Source, steps_per_bar }
+import ./thing { Thing, notch }
+
+// `is_trouble` marks the conditions that will disturb her if they're left alone. They come first,
+// in order of urgency.
+pub table Condition | words: Str       | is_trouble: Bool = false {
+  falling           | "about to fall"  | true
+  stopping          | "about to stop"  | true
+  swelling          | "getting louder" | true
+  out_of_time       | "out of time"    | true
+  missed            | "missed"
+  unfamiliar        | "settling in"
+  singing           | "in the music"
+  faint             | "too faint"
+  drowned           | "drowned out"
+  covering          | "covering"
+  off               | "off"
+  quiet             | "quiet"
+}
+
+pub fn condition_of(night: Night, source: Source) -> Condition {
+  thing = night.house.thing(source)
+  if thing.countdown is not none {
+    return if source.kind == :accident { :falling } else { :stopping }
+  }
+
+  if source.kind == :accident or thing.is_dormant { return :quiet }
+  if thing.is_swelling() { return :swelling }
+  if thing.is_out_of_time() { return :out_of_time }
+
+  is_familiar = (thing.level - accustomed_level(night, source)).abs() <= notch / 2
+  if not thing.is_on() {
+    return if is_familiar { :off } else { :missed }
+  }
+
+  if not is_familiar { return :unfamiliar }
+  if source.kind == :hum { return :covering }
+  if thing.level < faintest_voice { return :faint }
+  if night.sleeper.voices().has(source) { return :singing }
+  if night.house.things.any(other => drowns(other, thing)) { :drowned } else { :unfamiliar }
+}
+
+fn drowns(hum: Thing, rhythm: Thing) -> Bool {
+  hum.source.kind == :hum and hum.source.range == rhythm.source.range and hum.level >= rhythm.level
+}
+
+// The loudest that she expects this source to be.
+pub fn accustomed_level(night: Night, source: Source) -> Int {
+  var loudest = 0
+  for slot in 0..steps_per_bar {
+    loudest = max(loudest, night.sleeper.memory.expected(slot).level(source))
+  }
+
+  loudest
+}
+
+// The thing that most needs tending. Of two with the same trouble, that's the one with less time
+// left, or else the louder.
+pub fn most_urgent(night: Night) -> Source? {
+  troubled = night.house.things.filter(thing => thing.is_troubled())
+  troubled.min_by(
+    thing => (Int(condition_of(night, thing.source)), thing.countdown else 0, -thing.level)
+  )?.source
+}
+
+// These words can follow "The clock is".
+pub fn summary(source: Source, condition: Condition) -> Str {
+  if source == :door and condition == :falling { "about to slam" } else { condition.words }
+}
+
+pub fn advice(source: Source, condition: Condition) -> Text {
+  range = source.range.name
+  match condition {
+    :falling => "Catch it, or the whole house will hear the {source.noise}."
+    :stopping => "Keep it going, or the silence will startle her."
+    :swelling => "Make it softer by a notch, and it will stop growing."
+    :out_of_time => "She can’t learn it like this. Nudge it just as the lights meet."
+    :missed => "She’s still listening for its {source.noise}. Bring it back, or ride it out."
+    :unfamiliar => "Give her a moment to get used to it before you change it again."
+    :singing => "She knows it by heart, and it’s helping her sleep."
+    :faint => "It’s too soft to join the music. Make it a notch louder."
+    :drowned => "A hum in the {range} range covers it, so it’s no part of the music."
+    :covering => "It hides any softer {range} sound from her, including the musical ones."
+    :off if source.kind == :hum => "Its {source.noise} covers {range} sounds only. Raise it slowly."
+    :off => "Turn it up a notch at a time to bring it back into the music."
+    :quiet => "There’s nothing to do here for now."
+  }
+}
