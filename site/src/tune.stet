@@ -1,0 +1,90 @@
+// Turns each step's sounds into notes. Everything in the house is tuned to one lullaby, so it falls
+// into music as it falls into time.
+import ./hearing { Beat }
+import ./sounds { Loudness, PitchRange, Slot, Source, steps_per_bar }
+
+// `pitch` is a MIDI note number. Of its loudness, `familiar` is the part that she expected, which
+// is played as a tone. The rest is played as noise, so the player hears what surprises her.
+pub data Note { source: Source, pitch: Int, loudness: Loudness, familiar: Loudness }
+
+pub fn notes_for(beat: Beat, step: Size) -> List<Note> {
+  // The player is played each sound that she hears, just as loud, and nothing else.
+  claim every note in result { note.loudness == beat.heard.level(note.source) }
+  claim every source: Source {
+    result.count(note => note.source == source)
+      == (if beat.heard.level(source) > 0 { 1 } else { 0 })
+  }
+
+  var notes = List<Note>()
+  for index, source in Source.all {
+    invariant every other: Source {
+      notes.count(note => note.source == other)
+        == (if Int(other) < index and beat.heard.level(other) > 0 { 1 } else { 0 })
+    }
+
+    loudness = beat.heard.level(source)
+    if loudness == 0 { continue }
+    notes.push(Note {
+      source,
+      pitch: pitch_of(source, step),
+      loudness,
+      familiar: beat.familiar(source),
+    })
+  }
+
+  notes
+}
+
+// The lullaby has a chord for each bar: D, F♯m, Bm, G, D, Em, G, A. Each is given as its root,
+// third and fifth, in semitones above D.
+const chords = [
+  [0, 4, 7],
+  [4, 7, 11],
+  [9, 0, 4],
+  [5, 9, 0],
+  [0, 4, 7],
+  [2, 5, 9],
+  [5, 9, 0],
+  [7, 11, 2],
+]
+
+// Each range starts on a D, and has the two octaves above that to itself.
+table lowest_pitch(range: PitchRange) -> Int {
+  :low    => 38
+  :middle => 62
+  :high   => 86
+}
+
+fn pitch_of(source: Source, step: Size) -> Int {
+  chord = chords[step / steps_per_bar % chords.size]
+  rung = rung_of(source, step % steps_per_bar)
+
+  // The bass follows the root. The parts above it take the chord's notes from the bottom of their
+  // octave, so that they move by small steps from bar to bar.
+  ladder: List<Int> = if source.range == :low { chord[..] } else { chord[..].sorted() }
+  lowest_pitch(source.range) + ladder[rung % 3] + 12 * (rung / 3)
+}
+
+// Which of the chord's notes a source plays. From 3 up, they're in the next octave.
+table rung_of(source: Source, slot: Slot) -> Int {
+  :clock                     | 0 or 4           => 1
+  :tap                       | 3                => 2
+  :tap                       | 6                => 1
+  :chime                     | 0                => 1
+  :chime                     | 1                => 2
+  :chime                     | 5                => 3
+  :radiator                  | 3                => 1
+  :radiator                  | 6                => 2
+  :shutter                   | 2 or 7           => 3
+  :shutter                   | 5                => 4
+  :rocker                    | 0                => 2
+  :rocker                    | 4                => 1
+  :fridge                    | 3                => 2
+  :pipe                      | 2                => 3
+  :pipe                      | 6                => 2
+  :pipe                      | 7                => 3
+  :radio or :fan or :furnace | 1 or 3 or 5 or 7 => 2
+  _                          | _                => 0
+}
+
+pub fn Note.frequency(self) -> F64 { 440.0 * (F64(@pitch - 69) / 12.0).exp2() }
