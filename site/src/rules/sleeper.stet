@@ -2,7 +2,7 @@
 import ./hearing { Beat }
 import ./memory { Memory }
 import ./sounds { Mix, Source, steps_per_bar }
-import ./stirs { Stir, Stirs, max_awakenings, waking_unrest }
+import ./stirs { Stir, Stirs, max_awakenings, stirring_unrest, waking_unrest }
 import ./unrest { Cause, Unrest }
 
 // After waking she lies listening for this long. She goes on learning, but can't be startled.
@@ -17,6 +17,19 @@ const voice_leeway = 10
 // How one step went. `voices` are the sources that were part of the music.
 pub data Entry { beat: Beat, unrest: Int, is_awake: Bool, voices: List<Source> }
 
+pub table Mood | label: Str {
+  deep         | "Sound asleep"
+  restless     | "Restless"
+  stirring     | "Almost awake"
+  awake        | "Awake"
+}
+
+pub fn Entry.mood(self) -> Mood {
+  if @is_awake { return :awake }
+  if @unrest >= stirring_unrest { return :stirring }
+  if @unrest >= stirring_unrest / 2 { :restless } else { :deep }
+}
+
 pub type Sleeper {
   pub readonly memory: Memory,
   pub readonly unrest: Unrest = Unrest(),
@@ -30,6 +43,8 @@ pub fn Sleeper.new(memory: Memory) -> Sleeper { Sleeper { memory } }
 pub fn Sleeper.is_awake(self) -> Bool { @steps_until_asleep > 0 }
 
 pub fn Sleeper.has_given_up(self) -> Bool { @stirs.awakenings.size == max_awakenings }
+
+pub fn Sleeper.mood(self) -> Mood { @diary.last()?.mood() else :deep }
 
 pub fn Sleeper.voices(self) -> List<Source> { @diary.last()?.voices else [] }
 

@@ -1,0 +1,34 @@
+// The whole picture of a night, as it stands.
+import ../rules/floor_plan { height, spot_of, width }
+import ../rules/night { Night, steps_per_night }
+import ./people { Bed, Ghost }
+import ./props { Prop }
+import ./rooms { Rooms }
+import ./sky { Sky }
+
+pub view Scene(night: Night) {
+  live step_count = night.sleeper.diary.size
+  live heard = night.sleeper.diary.last()?.beat.heard
+  live walker = night.walker
+
+  <svg
+    viewBox="0 0 {width} {height}"
+    role="img"
+    aria-label="A house at night, cut open to show its rooms"
+  >
+    <Sky progress={F64(@step_count) / F64(steps_per_night)} weather={night.house.weather}/>
+    <Rooms/>
+    <Bed mood={night.sleeper.mood()}/>
+    for thing in night.house.things key thing.source {
+      spot = spot_of(thing.source)
+      <g transform="translate({spot.x} {spot.y})">
+        <Prop thing={thing} is_sounding={@heard is some(mix) and mix.level(thing.source) > 0}/>
+      </g>
+    }
+    <Ghost
+      x={@walker.spot.x}
+      y={@walker.spot.y}
+      faces_left={spot_of(@walker.goal else :floor).x < @walker.spot.x}
+    />
+  </svg>
+}
