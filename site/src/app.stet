@@ -1,8 +1,31 @@
-import ./picture/scene { Scene }
-import ./rules/night { Night }
-
-var tonight = Night(:still, 0)
+// A game about keeping a creaking house steady enough for someone to sleep in.
+import ./game
+import ./views/evening { Evening }
+import ./views/gauge { Gauge }
+import ./views/stage { Stage }
+import ./views/tending { Tending }
+import ./views/top_bar { TopBar }
 
 view Page() {
-  <main class="dark"><Scene night={@tonight}/></main>
+  <main class="dark">
+    <TopBar/>
+    match game.phase {
+      :evening | :morning => <Bedtime/>
+      :playing => <Vigil/>
+    }
+  </main>
+}
+
+view Bedtime() {
+  <div class="board">
+    <div class="column"><Stage/></div>
+    <div class="column"><Evening/></div>
+  </div>
+}
+
+view Vigil() {
+  <div class="board">
+    <div class="column"><Stage/></div>
+    <div class="column"><Gauge/><Tending/></div>
+  </div>
 }

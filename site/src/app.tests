@@ -1,4 +1,5 @@
-import test_tabs { css, open_tab }
+import test_tabs { css, open_tab, wait }
+import ./playing { begin_night, meter, text_of }
 
 with test_tabs
 
@@ -6,4 +7,67 @@ test "at bedtime she's asleep, and only the clock is going" {
   tab = open_tab("/")
   expect tab.count(css(".bed.deep")) == 1
   expect tab.count(css(".prop.on")) == 1 and tab.count(css(".prop.on .pendulum")) == 1
+}
+
+test "a radiator that's eased and nudged into time joins the music" {
+  tab = begin_night()
+  expect text_of(tab, ".reason") == "Lulled by 1 familiar sound."
+  wait(2400ms)
+  expect text_of(tab, "[aria-label=Radiator] .flag") == "getting louder"
+  tab.click("Go to the radiator: it’s getting louder")
+  expect tab.is_disabled("Softer") and tab.is_visible("Nothing else needs you just now.")
+
+  wait(2400ms)
+  tab.click("Softer")
+  expect meter(tab, "Loudness") == 3 and tab.count(css(".notch.lit")) == 3
+  for left in [3, 2, 1] {
+    expect text_of(tab, ".nudge.now") == "Nudge it into time: {left} to go"
+    tab.click("Nudge")
+    wait(1200ms)
+  }
+
+  wait(12s)
+  expect text_of(tab, ".condition") == "in the music" and text_of(tab, ".time") == "11:42 pm"
+  expect text_of(tab, ".reason") == "Lulled by 2 familiar sounds."
+}
+
+test "a double click nudges once, and a nudge off the pulse is a bump" {
+  tab = begin_night()
+  tab.click("Radiator")
+  wait(2400ms)
+  tab.double_click("Nudge")
+  wait(600ms)
+  expect tab.count(css(".nudge.now")) == 0
+  tab.click("Nudge")
+  expect text_of(tab, ".nudge") == "Bumped it! Wait for the lights to meet"
+  wait(3s)
+  expect text_of(tab, ".nudge") == "Nudge it into time: 2 to go"
+}
+
+test "stopping the clock wakes her, and the page says why" {
+  tab = begin_night()
+  tab.click("Clock")
+  wait(300ms)
+  tab.click("Stop")
+
+  // Two ticks of 60 go missing, at 225 each, and 18 wears off between them.
+  wait(900ms)
+  expect meter(tab, "How near she is to waking") == 43
+  expect text_of(tab, ".gauge h2, .reason")
+    == "Ida is restless | Troubled by the missing tick of the clock."
+
+  wait(2700ms)
+  expect text_of(tab, ".gauge h2, .reason")
+    == "Ida is awake | Woken by the missing tick of the clock."
+  expect tab.count(css(".eyes .open")) == 1 and tab.count(css(".bed.awake")) == 1
+}
+
+test "hurrying gets there sooner, and the fan can't go past either end of its dial" {
+  tab = begin_night()
+  tab.click("Fan")
+  tab.click("Hurry, and let the floor squeak")
+  wait(600ms)
+  expect tab.is_disabled("Softer") and tab.is_disabled("Stop")
+  for _ in 0..5 { tab.click("Louder") }
+  expect tab.is_disabled("Louder") and meter(tab, "Loudness") == 5
 }

@@ -59,8 +59,8 @@ pub fn accustomed_level(night: Night, source: Source) -> Int {
 
 // The thing that most needs tending. Of two with the same trouble, that's the one with less time
 // left, or else the louder.
-pub fn most_urgent(night: Night) -> Source? {
-  troubled = night.house.things.filter(thing => thing.is_troubled())
+pub fn most_urgent(night: Night, besides: Source? = none) -> Source? {
+  troubled = night.house.things.filter(thing => thing.is_troubled() and besides != thing.source)
   troubled.min_by(
     thing => (Int(condition_of(night, thing.source)), thing.countdown else 0, -thing.level)
   )?.source
@@ -71,7 +71,7 @@ pub fn summary(source: Source, condition: Condition) -> Str {
   if source == :door and condition == :falling { "about to slam" } else { condition.words }
 }
 
-pub fn advice(source: Source, condition: Condition) -> Text {
+pub fn what_to_do(source: Source, condition: Condition) -> Text {
   range = source.range.name
   match condition {
     :falling => "Catch it, or the whole house will hear the {source.noise}."

@@ -62,7 +62,10 @@ pub fn Night.advance(edit self, ms: Size) {
   }
 }
 
-pub fn Night.thing_in_reach(self) -> Thing? { @house.thing(try @walker.reached()) }
+// The step that sounded last.
+pub fn Night.step(self) -> Size { max(0, @sleeper.diary.size - 1) }
+
+fn Night.thing_in_reach(self) -> Thing? { @house.thing(try @walker.reached()) }
 
 pub fn Night.allows(self, move: Move) -> Bool {
   if @ending() is not none { return false }

@@ -18,10 +18,10 @@ const voice_leeway = 10
 pub data Entry { beat: Beat, unrest: Int, is_awake: Bool, voices: List<Source> }
 
 pub table Mood | label: Str {
-  deep         | "Sound asleep"
-  restless     | "Restless"
-  stirring     | "Almost awake"
-  awake        | "Awake"
+  deep         | "sound asleep"
+  restless     | "restless"
+  stirring     | "almost awake"
+  awake        | "awake"
 }
 
 pub fn Entry.mood(self) -> Mood {

@@ -9,6 +9,8 @@ const settled_unrest = 400
 
 pub const max_awakenings = 3
 
+pub fn percent_awake(unrest: Int) -> Int { min(100, 100 * unrest / waking_unrest) }
+
 // The worst step of one spell of restlessness.
 pub data Stir { key step: Int, unrest: Int, cause: Cause }
 

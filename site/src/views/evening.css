@@ -1,0 +1,14 @@
+.evening { flex: 1; justify-content: space-between; gap: 0.8rem; padding: 1.25rem }
+h2 { font-size: 1.45rem }
+.how-to { display: grid; gap: 0.35rem; margin: 0; padding: 0; color: var(--muted-foreground); list-style: none }
+.how-to b { color: var(--foreground) }
+.how-to span { color: var(--tone) }
+
+.nights { display: grid; gap: 0.4rem }
+.nights button { display: grid; grid-template-columns: 1fr auto; gap: 0; padding: 0.45rem 0.8rem; border: 1px solid var(--border); border-radius: 10px; text-align: left }
+.nights small { grid-column: 1 }
+.nights button:hover { background: #ffffff0c }
+.nights button[aria-pressed=true] { border-color: var(--candle); background: #f5c77716 }
+small { color: var(--muted-foreground) }
+.begin { width: 100%; height: 2.9rem; font-size: 1rem }
+.footnote { text-align: center }

@@ -1,0 +1,26 @@
+/* The height is fixed so that the buttons and the panels below stay put as things change. */
+.tending { min-height: 14.75rem; outline: none }
+header { display: flex; align-items: center; gap: 0.5rem }
+.range { padding: 0 0.5em; border: 1px solid; border-radius: 1em; color: var(--tone); font-size: 0.75rem }
+.condition { margin-left: auto; color: var(--muted-foreground) }
+.condition.trouble { color: var(--alarm); font-weight: 600 }
+.advice { min-height: 2lh; line-height: 1.3 }
+
+.dial { display: flex; align-items: center; gap: 0.25rem; height: 2.75rem }
+.notches { position: relative; display: flex; flex: 1; align-items: end; gap: 3px; height: 26px; margin: 0 1.1rem 1rem }
+.notch { flex: 1; border-radius: 2px; background: var(--border) }
+.notch.lit { background: var(--tone) }
+.accustomed {
+  position: absolute; top: 100%; translate: -50% 3px; transition: left 0.6s;
+  color: var(--muted-foreground); font-size: 0.68rem; white-space: nowrap;
+}
+.accustomed::before { content: ""; position: absolute; left: calc(50% - 1px); bottom: 90%; width: 2px; height: 30px; background: var(--foreground) }
+
+.main-move { width: 100%; height: 2.9rem }
+.nudge { position: relative; padding-bottom: 0.9rem; transition: none }
+.nudge.now { border-color: var(--candle); background: #f5c77738 }
+.light { position: absolute; bottom: 5px; width: 10px; height: 10px; translate: -50% 0; border-radius: 50%; background: var(--muted-foreground) }
+.now .light { background: var(--candle); box-shadow: 0 0 10px 2px var(--candle) }
+
+.elsewhere { margin-top: auto; color: var(--muted-foreground) }
+.elsewhere button { color: var(--alarm) }

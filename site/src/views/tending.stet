@@ -1,0 +1,130 @@
+// The controls for whatever the player is standing at, or walking to.
+import icons { Icon }
+import ../game
+import ../rules/advice { accustomed_level, condition_of, most_urgent, summary, what_to_do }
+import ../rules/night { Move, pulse_ms }
+import ../rules/sounds { Source }
+import ../rules/thing { Thing, notch, top_level }
+
+pub view Tending() {
+  live goal = game.tonight.walker.goal
+
+  <section class="panel tending" aria-label="Tending" tabindex="-1">
+    if @goal is some(source) {
+      <Controls source={source}/>
+    } else {
+      <h2>"You’re the ghost with the candle"</h2>
+      <p class="advice">
+        "Pick anything in the house to tiptoe over to it. Ida already knows the clock by heart, so think twice before you touch that."
+      </p>
+    }
+    <Elsewhere/>
+  </section>
+}
+
+view Controls(source: Source) {
+  live held = game.tonight.house.thing(source)
+  live condition = condition_of(game.tonight, source)
+  live is_walking = game.tonight.walker.is_walking()
+
+  <header class={source.range.name}>
+    <h2>{source.label}</h2>
+    <span class="range">{source.range.name}</span>
+    <span class="condition" class.trouble={@condition.is_trouble}>
+      {summary(source, @condition)}
+    </span>
+  </header>
+  <p class="advice">{what_to_do(source, @condition)}</p>
+  if source.kind != :accident and not @held.is_dormant { <Dial held={@held}/> }
+  if @is_walking {
+    <MoveButton move={:hurry} class="main-move">
+      if game.tonight.walker.is_hurrying {
+        "Slow to a tiptoe"
+      } else {
+        "Hurry, and let the floor squeak"
+      }
+    </MoveButton>
+  } else if @held.countdown is not none {
+    <MoveButton move={:rescue} class="main-move primary">
+      if source.kind == :accident { "Catch it" } else { "Keep it going" }
+    </MoveButton>
+  } else if @held.is_out_of_time() {
+    <NudgeButton held={@held}/>
+  }
+}
+
+view MoveButton(move: Move, children: view(), ...button) {
+  <button disabled={not game.tonight.allows(move)} on.click={game.make(move)} ...>
+    children()
+  </button>
+}
+
+view Dial(held: Thing) {
+  live accustomed = accustomed_level(game.tonight, held.source)
+
+  top = top_level(held.source.kind)
+
+  <div class="dial {held.source.range.name}">
+    <MoveButton move={:softer}>"Softer"</MoveButton>
+    <div
+      class="notches"
+      role="meter"
+      aria-label="Loudness"
+      aria-valuenow={held.level / notch}
+      aria-valuemax={top / notch}
+    >
+      for index in 0..top / notch {
+        <span
+          class="notch"
+          class.lit={index * notch < held.level}
+          style.height="{8 + 3 * index}px"
+        ></span>
+      }
+      <span class="accustomed" style.left="{100 * min(@accustomed, top) / top}%">"used to"</span>
+    </div>
+    <MoveButton move={:louder}>"Louder"</MoveButton>
+    <MoveButton move={:stop} class="ghost">"Stop"</MoveButton>
+  </div>
+}
+
+// Two lights slide together, and meet on each pulse.
+view NudgeButton(held: Thing) {
+  live pulse = game.tonight.nearest_pulse()
+  live gap = (game.tonight.elapsed_ms - @pulse * pulse_ms).abs()
+  live has_missed = game.tonight.last_nudge is some(last)
+    and last.source == held.source
+    and not last.is_on_time
+    and last.pulse >= @pulse - 1
+
+  inset = 50.0 - 92.0 * F64(@gap) / F64(pulse_ms)
+
+  <button
+    class="main-move nudge"
+    class.now={game.tonight.is_on_pulse()}
+    aria-label="Nudge"
+    on.click={game.make(:nudge)}
+  >
+    <span class="light" style.left="{inset}%"></span>
+    <span class="light" style.left="{100.0 - inset}%"></span>
+    if @has_missed {
+      "Bumped it! Wait for the lights to meet"
+    } else {
+      "Nudge it into time: {held.strays} to go"
+    }
+  </button>
+}
+
+view Elsewhere() {
+  live urgent = most_urgent(game.tonight, besides: game.tonight.walker.goal)
+
+  <div class="elsewhere" role="status">
+    if @urgent is some(source) {
+      <button class="link" on.click={game.make(:go_to(source))}>
+        "Go to {source.noun()}: it’s {summary(source, condition_of(game.tonight, source))}"
+        <Icon name={icons.arrow_right}/>
+      </button>
+    } else {
+      "Nothing else needs you just now."
+    }
+  </div>
+}

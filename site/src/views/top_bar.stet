@@ -1,0 +1,23 @@
+// The title, the time of night and the awakenings so far.
+import icons { Icon }
+import ../game
+import ../rules/night { time_at }
+import ../rules/stirs { max_awakenings }
+
+pub view TopBar() {
+  live awakenings = game.tonight.sleeper.stirs.awakenings.size
+
+  <header>
+    <h1>"Almost Asleep"</h1>
+    if game.phase == :playing {
+      <span class="time">{time_at(game.tonight.step())}</span>
+      <span class="eyes" role="img" aria-label="{@awakenings} of {max_awakenings} awakenings">
+        for index in 0..max_awakenings {
+          <span class.open={index < @awakenings}>
+            <Icon name={if index < @awakenings { icons.eye } else { icons.eye_closed }}/>
+          </span>
+        }
+      </span>
+    }
+  </header>
+}
