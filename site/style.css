@@ -8,6 +8,11 @@
   --card: #161936;
   --popover: #161936;
   --border: #2e3360;
+  --secondary: #2a2f5c;
+  --muted: #2a2f5c;
+  --accent: #323868;
+  --sidebar: #161936;
+  --primary-text: #f5c777;
   --foreground: #ecebfa;
   --muted-foreground: #a5a9d2;
   --candle: #f5c777;
@@ -21,7 +26,7 @@
 .low { --tone: #c4a3f5 }
 
 h1, h2, p { margin: 0 }
-h1, h2 { font-weight: 400; letter-spacing: 0 }
+h1, h2 { font-family: var(--font-heading); font-weight: 400; letter-spacing: 0 }
 h2 { font-size: 1.2rem; line-height: 1.2 }
 button { touch-action: manipulation }
 

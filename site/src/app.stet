@@ -1,10 +1,13 @@
 // A game about keeping a creaking house steady enough for someone to sleep in.
+import ./audio/speaker { BrowserSpeaker, Speaker }
 import ./game
 import ./views/evening { Evening }
 import ./views/gauge { Gauge }
 import ./views/stage { Stage }
 import ./views/tending { Tending }
 import ./views/top_bar { TopBar }
+
+with Speaker = BrowserSpeaker {}
 
 view Page() {
   <main class="dark">

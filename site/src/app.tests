@@ -1,7 +1,7 @@
 import test_tabs { css, open_tab, wait }
-import ./playing { begin_night, meter, text_of }
+import ./playing { QuietSpeaker, begin_night, meter, text_of }
 
-with test_tabs
+with test_tabs, Speaker = QuietSpeaker {}
 
 test "at bedtime she's asleep, and only the clock is going" {
   tab = open_tab("/")

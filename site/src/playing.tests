@@ -1,5 +1,14 @@
 // Steps that the page tests share.
 import test_tabs { BrowserTab, css, open_tab, wait }
+import ./audio/speaker { Speaker }
+import ./rules/tune { Note }
+
+pub data QuietSpeaker {}
+
+pub QuietSpeaker is Speaker {
+  fn switch_on(self) {}
+  fn play(self, _notes: [Note], _late_ms: Int) {}
+}
 
 // Returns a tab that's a tenth of a second into a still night. From there, a wait of whole steps
 // keeps clear of their edges, and a wait of whole pulses is in time for a nudge.

@@ -3,8 +3,7 @@
 import ./hearing { Beat }
 import ./sounds { Loudness, PitchRange, Slot, Source, steps_per_bar }
 
-// `pitch` is a MIDI note number. Of its loudness, `familiar` is the part that she expected, which
-// is played as a tone. The rest is played as noise, so the player hears what surprises her.
+// `pitch` is a MIDI note number. Of its loudness, `familiar` is the part that she expected.
 pub data Note { source: Source, pitch: Int, loudness: Loudness, familiar: Loudness }
 
 pub fn notes_for(beat: Beat, step: Size) -> List<Note> {
@@ -88,3 +87,7 @@ table rung_of(source: Source, slot: Slot) -> Int {
 }
 
 pub fn Note.frequency(self) -> F64 { 440.0 * (F64(@pitch - 69) / 12.0).exp2() }
+
+// A note that she expected rings sweetly and one that she didn't is rough, so the player can hear
+// what surprises her. This runs from 0 to 1.
+pub fn Note.sweetness(self) -> F64 { F64(@familiar) / F64(@loudness) }

@@ -19,5 +19,13 @@ pub view TopBar() {
         }
       </span>
     }
+    <button
+      class="ghost icon"
+      aria-label="Mute"
+      aria-pressed={game.is_muted}
+      on.click={game.toggle_mute()}
+    >
+      <Icon name={if game.is_muted { icons.volume_x } else { icons.volume_2 }}/>
+    </button>
   </header>
 }
