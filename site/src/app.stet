@@ -3,6 +3,7 @@ import ./audio/speaker { BrowserSpeaker, Speaker }
 import ./game
 import ./views/evening { Evening }
 import ./views/gauge { Gauge }
+import ./views/score { Score }
 import ./views/stage { Stage }
 import ./views/tending { Tending }
 import ./views/top_bar { TopBar }
@@ -29,6 +30,6 @@ view Bedtime() {
 view Vigil() {
   <div class="board">
     <div class="column"><Stage/></div>
-    <div class="column"><Gauge/><Tending/></div>
+    <div class="column"><Gauge/><Tending/><Score diary={game.tonight.sleeper.diary}/></div>
   </div>
 }

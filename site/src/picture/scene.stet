@@ -3,6 +3,7 @@ import ../rules/floor_plan { height, spot_of, width }
 import ../rules/night { Night, steps_per_night }
 import ./people { Bed, Ghost }
 import ./props { Prop }
+import ./ripples { Ripples }
 import ./rooms { Rooms }
 import ./sky { Sky }
 
@@ -25,6 +26,7 @@ pub view Scene(night: Night) {
         <Prop thing={thing} is_sounding={@heard is some(mix) and mix.level(thing.source) > 0}/>
       </g>
     }
+    <Ripples diary={night.sleeper.diary} ghost={@walker.spot}/>
     <Ghost
       x={@walker.spot.x}
       y={@walker.spot.y}

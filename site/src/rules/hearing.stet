@@ -47,15 +47,31 @@ pub fn Beat.startle(self, source: Source) -> Startle {
   // Any change startles her unless it's wholly masked, and nothing else does.
   claim (result == 0) == (heard == expected or max(heard, expected) <= @cover(source))
 
-  peak = max(@heard.level(source), @expected.level(source))
-  exposed = max(0, energy(peak) - energy(@cover(source)))
+  exposed = max(0, energy(@peak(source)) - energy(@cover(source)))
   noticed = min(energy(@surprise(source).abs()), exposed)
 
   // A hum has no sharp edge, so each of its steps counts for half.
   if source.kind == :hum { noticed.ceil_div(32) } else { noticed.ceil_div(16) }
 }
 
+pub fn Beat.peak(self, source: Source) -> Loudness {
+  max(@heard.level(source), @expected.level(source))
+}
+
 fn energy(loudness: Loudness) -> Int { loudness * loudness }
+
+// How a source struck her in one step.
+pub type Impression = nothing | familiar | masked | sudden | missed
+
+// A startle this small wears off within a step.
+const slight_startle = 4
+
+pub fn Beat.impression(self, source: Source) -> Impression {
+  if @peak(source) == 0 { return :nothing }
+  if @peak(source) <= @cover(source) { return :masked }
+  if @startle(source) <= slight_startle { return :familiar }
+  if @surprise(source) > 0 { :sudden } else { :missed }
+}
 
 // Whatever happens in the other pitch ranges, a source startles her just as much.
 pub proof fn only_its_own_range_matters(first: Beat, second: Beat, source: Source) {
