@@ -2,7 +2,8 @@
 
 @palette { color: #f5c777 }
 
-:root {
+/* It is always night here, so the page has only dark colors. */
+:root:has(.dark) {
   color-scheme: dark;
   --background: #0b0d22;
   --card: #161936;
@@ -11,12 +12,11 @@
   --secondary: #2a2f5c;
   --muted: #2a2f5c;
   --accent: #323868;
-  --sidebar: #161936;
-  --primary-text: #f5c777;
   --foreground: #ecebfa;
   --muted-foreground: #a5a9d2;
   --candle: #f5c777;
   --alarm: #ff8a7a;
+  --graph-gutter: 4.9rem;
   --font-heading: "Iowan Old Style", Palatino, Georgia, "Liberation Serif", serif;
 }
 
@@ -34,6 +34,12 @@ button { touch-action: manipulation }
   display: flex; flex-direction: column; gap: 0.45rem; min-width: 0; padding: 0.7rem 0.95rem;
   border: 1px solid #23274c; border-radius: 14px; background: var(--card);
 }
+
+.stir-number {
+  display: grid; place-items: center; width: 1.15rem; height: 1.15rem; border-radius: 50%;
+  background: var(--candle); color: var(--background); font-size: 0.7rem; font-weight: 700; line-height: 1;
+}
+.stir-number.awakening { border-radius: 4px; background: var(--alarm) }
 
 @media (prefers-reduced-motion: reduce) {
   * { animation: none !important }

@@ -1,8 +1,10 @@
 // A game about keeping a creaking house steady enough for someone to sleep in.
+import widgets/tooltips
 import ./audio/speaker { BrowserSpeaker, Speaker }
 import ./game
 import ./views/evening { Evening }
 import ./views/gauge { Gauge }
+import ./views/graph { UnrestGraph }
 import ./views/score { Score }
 import ./views/stage { Stage }
 import ./views/tending { Tending }
@@ -17,6 +19,7 @@ view Page() {
       :evening | :morning => <Bedtime/>
       :playing => <Vigil/>
     }
+    <tooltips.Tooltips/>
   </main>
 }
 
@@ -29,7 +32,12 @@ view Bedtime() {
 
 view Vigil() {
   <div class="board">
-    <div class="column"><Stage/></div>
+    <div class="column">
+      <Stage/>
+      <section class="panel so-far" aria-label="The night so far">
+        <UnrestGraph ida={game.tonight.sleeper}/>
+      </section>
+    </div>
     <div class="column"><Gauge/><Tending/><Score diary={game.tonight.sleeper.diary}/></div>
   </div>
 }

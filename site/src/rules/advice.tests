@@ -1,4 +1,4 @@
-import ./house { Weather }
+import ./good_ghost { follow_advice }
 import ./night { Move }
 
 // The condition that a thing is left in by each move and the wait that follows it.
@@ -36,31 +36,6 @@ test "a hum covers once she's used to it, and drowns out a softer rhythm" {
   moves.extend([(:go_to(:radio), 6000), (:louder, 0), (:louder, 0), (:louder, 10_000)])
   expect conditions(:radio, moves)[5..] == [:off, :unfamiliar, :unfamiliar, :covering]
   expect conditions(:clock, moves)[8] == :drowned
-}
-
-// Plays a night by doing what the advice says, and dithering for a while before each walk.
-fn follow_advice(weather: Weather, seed: Int, dither_ms: Size) -> Night {
-  var night = Night(weather, seed)
-  while night.ending() is none {
-    if next_move(night) is some(move) {
-      if move is :go_to(_) { night.advance(dither_ms) }
-      night.make(move)
-    }
-
-    night.advance(400)
-  }
-
-  night
-}
-
-fn next_move(night: Night) -> Move? {
-  if night.walker.is_walking() { return none }
-  match condition_of(night, night.walker.reached() else :floor) {
-    :falling | :stopping => :rescue
-    :swelling => :softer
-    :out_of_time => if night.is_on_pulse() { :nudge } else { none }
-    else => :go_to(try most_urgent(night))
-  }
 }
 
 test "someone who follows the advice slowly sees a still night out, with all of its music" {

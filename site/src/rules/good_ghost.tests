@@ -1,0 +1,29 @@
+// A player for the tests, who does only what the page advises.
+import ./advice { condition_of, most_urgent }
+import ./house { Weather }
+import ./night { Move, Night }
+
+// Plays a night by doing what the advice says, and dithering for a while before each walk.
+pub fn follow_advice(weather: Weather, seed: Int, dither_ms: Size) -> Night {
+  var night = Night(weather, seed)
+  while night.ending() is none {
+    if next_move(night) is some(move) {
+      if move is :go_to(_) { night.advance(dither_ms) }
+      night.make(move)
+    }
+
+    night.advance(400)
+  }
+
+  night
+}
+
+fn next_move(night: Night) -> Move? {
+  if night.walker.is_walking() { return none }
+  match condition_of(night, night.walker.reached() else :floor) {
+    :falling | :stopping => :rescue
+    :swelling => :softer
+    :out_of_time => if night.is_on_pulse() { :nudge } else { none }
+    else => :go_to(try most_urgent(night))
+  }
+}

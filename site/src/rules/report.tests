@@ -1,0 +1,31 @@
+import ./good_ghost { follow_advice }
+import ./hearing { Beat }
+import ./sounds { Mix }
+
+fn entry(sounding: [Source], voices: [Source]) -> Entry {
+  heard = Mix.filled_by(source => if sounding.has(source) { 30 } else { 0 })
+  Entry { beat: Beat { expected: heard, heard }, unrest: 0, is_awake: false, voices }
+}
+
+test "each rhythm's music is counted from its first sound" {
+  diary = [
+    entry([:clock, :fan], [:clock]),
+    entry([], [:clock]),
+    entry([:tap], []),
+    entry([], [:clock, :tap]),
+  ]
+  expect players(diary) == [:clock, :tap]
+  expect passages(diary, :clock) == [Passage { start: 0, end: 2 }, Passage { start: 3, end: 4 }]
+
+  // The clock sang for 3 steps of its 4, and the tap for 1 of its 2.
+  expect music_percent(diary) == 66
+}
+
+expect music_percent([]) == 0
+
+test "the stars follow how the night went" {
+  expect stars(follow_advice(:still, 0, 400)) == [:dawn, :unbroken, :musical]
+  expect stars(follow_advice(:frost, 0, 1500)) == [:dawn, :musical]
+  expect stars(follow_advice(:frost, 1, 3000)) == [:dawn]
+  expect stars(follow_advice(:frost, 0, 6000)) == []
+}

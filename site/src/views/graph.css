@@ -1,0 +1,16 @@
+.graph, .lanes { margin-left: var(--graph-gutter); color: var(--muted-foreground); font-size: 0.7rem; line-height: 1 }
+.graph { position: relative; flex: 1; min-height: var(--graph-height, 4.75rem); margin-block: 0.45rem 1.1rem }
+svg { position: absolute; inset: 0; width: 100%; height: 100% }
+polygon { fill: #f5c77726 }
+polyline { fill: none; stroke: var(--candle); stroke-width: 1.5; stroke-linejoin: round; vector-effect: non-scaling-stroke }
+
+.level { position: absolute; inset: auto 0 0; border-top: 1px dashed #41477c }
+.waking { bottom: 100%; border-color: #ff8a7a70; color: var(--alarm) }
+.level span, .lane span { position: absolute; top: 50%; right: calc(100% + 0.5rem); translate: 0 -50%; white-space: nowrap }
+.mark { position: absolute; translate: -50% 50% }
+.hours { position: absolute; inset: calc(100% + 0.45rem) -0.5rem auto; display: flex; justify-content: space-between }
+.hours span { width: 1rem; text-align: center }
+
+.lanes { display: grid; gap: 7px; margin-top: 0.4rem }
+.lane { position: relative; height: 6px; background: #ffffff0c }
+rect { fill: var(--tone) }
