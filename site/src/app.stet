@@ -5,6 +5,7 @@ import ./game
 import ./views/evening { Evening }
 import ./views/gauge { Gauge }
 import ./views/graph { UnrestGraph }
+import ./views/morning { Morning }
 import ./views/score { Score }
 import ./views/stage { Stage }
 import ./views/tending { Tending }
@@ -16,8 +17,9 @@ view Page() {
   <main class="dark">
     <TopBar/>
     match game.phase {
-      :evening | :morning => <Bedtime/>
+      :evening => <Bedtime/>
       :playing => <Vigil/>
+      :morning => <Morning/>
     }
     <tooltips.Tooltips/>
   </main>

@@ -1,5 +1,7 @@
 // The page's state: which night is being played, and whether it's running.
 import ./audio/speaker { Speaker }
+import ./frame_timer { start_timer }
+import ./rules/sleeper { Entry }
 import ./rules/sounds { step_ms }
 import ./rules/tune { notes_for }
 import ./rules/house { Weather }
@@ -7,22 +9,31 @@ import ./rules/night { Move, Night }
 
 pub type Phase = evening | playing | morning
 
-// A hidden tab gets no frames, so a longer gap than this counts as only this long.
-const longest_frame_ms = 250
+// A replay waits this long before its first note, so that dragging across the graph is silent.
+const seek_delay_ms = 150
 
 pub var phase = Phase.evening
 pub var tonight = Night(:still, 0)
 
 pub var is_muted = false
 
+// The step that the morning's replay has got to.
+pub var playhead = 0
+pub live is_listening = replay.running
+
+pub live diary_to_playhead: List<Entry> =
+  @tonight.sleeper.diary[..min(@playhead + 1, @tonight.sleeper.diary.size)]
+
 pub fn toggle_mute() { @is_muted = not @is_muted }
 
 pub fn choose(weather: Weather) {
+  replay.stop()
   @tonight = Night(weather, 0)
   @phase = :evening
 }
 
 pub fn begin() {
+  replay.stop()
   Speaker.switch_on()
   @tonight = Night(@tonight.house.weather, Random.below(1_000_000))
   @phase = :playing
@@ -35,16 +46,43 @@ pub fn make(move: Move) {
 task pass_time {
   run while @phase == :playing
 
-  var last_frame = await next_frame_ms()
+  var timer = await start_timer()
   while @tonight.ending() is none {
-    now = await next_frame_ms()
+    frame_ms = await timer.next_frame()
     first_new_step = @tonight.sleeper.diary.size
-    @tonight.advance((now - last_frame).clamp(0, longest_frame_ms))
+    @tonight.advance(frame_ms)
     for step in first_new_step..@tonight.sleeper.diary.size { sound(step, @tonight.elapsed_ms) }
-    last_frame = now
   }
 
+  // The pause lets the last sound ring out, and keeps a late click from landing on the report.
+  await sleep(2s)
+  @playhead = @tonight.step()
   @phase = :morning
+}
+
+pub fn listen_from(step: Int) {
+  Speaker.switch_on()
+  replay(step.clamp(0, @tonight.step()))
+}
+
+pub fn toggle_listening() {
+  if @is_listening {
+    replay.stop()
+  } else {
+    listen_from(if @playhead == @tonight.step() { 0 } else { @playhead })
+  }
+}
+
+action replay(first_step: Int) {
+  restart if running
+
+  @playhead = first_step
+  var timer = await start_timer(), position_ms = first_step * step_ms - seek_delay_ms
+  for step in first_step..=@tonight.step() {
+    while position_ms < step * step_ms { position_ms += await timer.next_frame() }
+    @playhead = step
+    sound(step, position_ms)
+  }
 }
 
 // The player is played the sleeper's own record of the step, so the two can't disagree.
@@ -52,5 +90,3 @@ fn sound(step: Size, now_ms: Int) {
   if @is_muted { return }
   Speaker.play(notes_for(@tonight.sleeper.diary[step].beat, step), now_ms - step * step_ms)
 }
-
-fn next_frame_ms() -> Int { (await Window.next_frame()).to_int_clamped() }

@@ -1,10 +1,7 @@
 import test_tabs { wait }
-import ./playing { QuietSpeaker, begin_night, meter }
-import ./rules/tune { Note }
+import ./playing { QuietSpeaker, begin_night, played }
 
 with test_tabs, Speaker = QuietSpeaker {}
-
-fn played() -> List<List<Note>> { Speaker.play.calls.map(call => call.args.notes) }
 
 test "the player hears the clock on every other step, until the page is muted" {
   tab = begin_night()

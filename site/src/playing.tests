@@ -10,6 +10,9 @@ pub QuietSpeaker is Speaker {
   fn play(self, _notes: [Note], _late_ms: Int) {}
 }
 
+// The notes of each step that has been played.
+pub fn played() -> List<List<Note>> { Speaker.play.calls.map(call => call.args.notes) }
+
 // Returns a tab that's a tenth of a second into a still night. From there, a wait of whole steps
 // keeps clear of their edges, and a wait of whole pulses is in time for a nudge.
 pub fn begin_night() -> BrowserTab {
@@ -25,4 +28,30 @@ pub fn text_of(tab: BrowserTab, selector: Str) -> Text { tab.texts(css(selector)
 pub fn meter(tab: BrowserTab, label: Str) -> Int {
   tab.attribute(css("[role=meter][aria-label='{label}']"), "aria-valuenow")?.to_int()
     else panic("there's no such meter")
+}
+
+// Leaves the house to itself until the report shows.
+pub fn neglect(tab: BrowserTab) {
+  tab.set_frame_rate(5)
+  while tab.count(css(".verdict")) == 0 { wait(5s) }
+  tab.set_frame_rate(20)
+}
+
+// Does what the page says to do, once on each pulse.
+pub fn tend(tab: BrowserTab, pulses: Int) {
+  tab.set_frame_rate(5)
+  for _ in 0..pulses {
+    if next_click(tab) is some(selector) { tab.click(css(selector)) }
+    wait(1200ms)
+  }
+}
+
+fn next_click(tab: BrowserTab) -> Text? {
+  if text_of(tab, ".main-move").starts_with("Hurry") { return none }
+  if text_of(tab, ".condition") == "getting louder" { return ".dial button:first-child" }
+  for selector in [".main-move", ".elsewhere button"] {
+    if tab.count(css(selector)) == 1 { return selector }
+  }
+
+  none
 }

@@ -1,0 +1,37 @@
+.morning { display: grid; grid-template-columns: minmax(0, 1fr) 25rem; grid-auto-flow: dense; gap: 0.75rem }
+.picture { grid-column: 2; overflow: hidden; border-radius: 14px; background: #15132a }
+.picture > :global(svg) { display: block; width: 100% }
+
+.verdict { justify-content: space-between; gap: 1rem; padding: 1.25rem 1.5rem }
+.verdict h2 { font-size: clamp(1.5rem, 3vw, 2.2rem); outline: none }
+.outcome { display: flex; flex-wrap: wrap; align-items: center; justify-content: space-between; gap: 1rem }
+dl { display: flex; gap: 1.75rem; margin: 0 }
+dt { color: var(--muted-foreground); font-weight: 400 }
+dd { margin: 0; font: 2.4rem/1.1 var(--font-heading) }
+ul, ol { margin: 0; padding: 0; list-style: none }
+li { display: flex; align-items: center; gap: 0.6rem; margin: 0 }
+.stars { display: grid; gap: 0.3rem; color: var(--muted-foreground) }
+.earned { color: var(--candle) }
+.earned :global(svg) { fill: currentColor }
+
+.recording { --graph-height: 9rem; grid-column: 1 / -1; padding: 1rem 1.5rem 1.25rem 1rem }
+.recording header { display: flex; align-items: center; gap: 0.9rem; margin-bottom: 0.5rem }
+.recording header button { min-width: 10.5rem }
+.playhead-time { margin-right: auto; font: 1.2rem var(--font-heading) }
+.tape { position: relative; display: flex; flex-direction: column }
+
+/* An invisible slider lies under the graph, and only the graph's marks take the pointer from it. */
+.tape > :global(:not(.reel)) { pointer-events: none }
+.tape :global(.mark) { pointer-events: auto }
+.reel { position: absolute; inset: 0 0 0 var(--graph-gutter) }
+.reel input { width: calc(100% + 1rem); max-width: none; height: 100%; margin: 0 -0.5rem; opacity: 0; cursor: pointer }
+.reel:has(:focus-visible) { outline: 2px solid var(--candle); outline-offset: 4px }
+.playhead { position: absolute; inset-block: 0; width: 1px; background: var(--foreground); pointer-events: none }
+
+.stirs li { padding: 0.4rem 0; border-top: 1px solid #23274c; line-height: 1.25 }
+.stirs div { flex: 1 }
+
+@media (max-width: 56rem) {
+  .morning { grid-template-columns: minmax(0, 1fr) }
+  .picture { grid-column: 1 }
+}

@@ -1,0 +1,121 @@
+import test_tabs { BrowserTab, css, wait }
+import ../audio/speaker { Speaker }
+import ../plain_sleeper { Outcome, sleep_through }
+import ../playing { QuietSpeaker, begin_night, neglect, played, tend, text_of }
+import ../rules/sounds { Source }
+
+with test_tabs, Speaker = QuietSpeaker {}
+
+fn check_report(tab: BrowserTab, outcome: Outcome) {
+  points =
+    List.filled_by(outcome.unrest.size, step => "{step},{max(0, 100 - outcome.unrest[step] / 10)}")
+  expect tab.attribute(css(".graph polyline"), "points") == points.join(" ")
+
+  awakenings = tab.texts(css(".stirs p")).filter(line => line.starts_with("Woken"))
+  expect awakenings == outcome.causes.map(cause => "Woken by {cause}")
+  expect tab.count(css(".mark.awakening")) == outcome.causes.size
+
+  for source in Source.all {
+    expect steps_in_lane(tab, source) == outcome.voices.count(voices => voices.has(source))
+  }
+}
+
+fn steps_in_lane(tab: BrowserTab, source: Source) -> Int {
+  passages = ".lane .{source.name} rect"
+  var total = 0
+  for number in 1..=tab.count(css(passages)) {
+    total += tab.attribute(css("{passages}:nth-of-type({number})"), "width")?.to_int()
+      else panic("a passage has no width")
+  }
+
+  total
+}
+
+test "the report on a clumsy night follows from the notes that were played" {
+  tab = begin_night()
+  tab.click("Clock")
+  wait(300ms)
+  tab.click("Stop")
+  tab.click("Fan")
+  tab.click("Hurry, and let the floor squeak")
+  for _ in 0..3 {
+    wait(1200ms)
+    tab.click("Louder")
+  }
+
+  neglect(tab)
+
+  outcome = sleep_through(played())
+  check_report(tab, outcome)
+  expect outcome.causes.size == 3 and outcome.causes[0] == "the missing tick of the clock"
+  expect text_of(tab, ".verdict h2") == "Ida gave up on sleep at {time_at(played().size - 1)}."
+  expect tab.count(css(".earned")) == 0
+}
+
+test "a night that's tended as the page advises ends in music, and its report follows from the notes" {
+  set_time_limit(120s)
+  tab = begin_night()
+  tend(tab, 172)
+
+  outcome = sleep_through(played())
+  check_report(tab, outcome)
+  expect text_of(tab, ".verdict h2") == "Ida slept right through."
+  expect tab.count(css(".earned")) == 3 and tab.count(css("li.voice")) == 6
+
+  // The six rhythms start 0, 1, 13, 25, 37 and 49 bars into the 84.
+  music = 100 * outcome.voices.sum(voices => voices.size) / (379 * 8)
+  expect text_of(tab, "dd") == "0 | 1 | {music}%"
+
+  peak = try outcome.unrest.max()
+  expect text_of(tab, ".stirs small")
+    == "{time_at(try outcome.unrest.find(peak))}, {peak / 10}% awake"
+}
+
+test "listening plays the same night again, and then stops" {
+  tab = begin_night()
+  neglect(tab)
+  night = played()
+  tab.set_frame_rate(5)
+  tab.click("Listen to the night")
+  wait(2m)
+  expect played() == night + night and tab.is_visible("Listen to the night")
+}
+
+test "an awakening is played from a quarter of an hour before it" {
+  tab = begin_night()
+  neglect(tab)
+  night = played()
+  tab.double_click("Hear it: 11:36 pm")
+  expect text_of(tab, ".playhead-time") == "11:21 pm"
+  wait(900ms)
+  expect played()[night.size..] == night[35..38]
+}
+
+test "listening can move, stop and go on, but not past the end of the night" {
+  tab = begin_night()
+  neglect(tab)
+  last_step = played().size - 1
+  tab.type("Listen from", "2")
+  wait(600ms)
+  tab.click("Stop listening")
+  wait(3s)
+  expect tab.value("Listen from") == "3" and text_of(tab, ".score li") == "Clock"
+  tab.click("Listen to the night")
+  wait(600ms)
+  expect tab.value("Listen from") == "4"
+  tab.type("Listen from", "672")
+  expect tab.value("Listen from") == "{last_step}"
+}
+
+test "leaving the report stops the replay, and the next night starts afresh" {
+  (button, new_steps) = each(("Choose a night", 0), ("Play this night again", 4))
+  tab = begin_night()
+  neglect(tab)
+  tab.click("Listen to the night")
+  wait(1s)
+  count = played().size
+  tab.click(button)
+  wait(1100ms)
+  expect played()[count..] == played()[..new_steps]
+  expect tab.count(css(".eyes .open, .mark")) == 0
+}
