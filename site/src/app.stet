@@ -2,10 +2,12 @@
 import widgets/tooltips
 import ./audio/speaker { BrowserSpeaker, Speaker }
 import ./game
+import ./keys
 import ./views/evening { Evening }
 import ./views/gauge { Gauge }
 import ./views/graph { UnrestGraph }
 import ./views/morning { Morning }
+import ./views/pause { PauseDialog }
 import ./views/score { Score }
 import ./views/stage { Stage }
 import ./views/tending { Tending }
@@ -14,13 +16,14 @@ import ./views/top_bar { TopBar }
 with Speaker = BrowserSpeaker {}
 
 view Page() {
-  <main class="dark">
+  <main class="dark" on.keydown={keys.press(event)}>
     <TopBar/>
     match game.phase {
       :evening => <Bedtime/>
-      :playing => <Vigil/>
+      :playing | :paused => <Vigil/>
       :morning => <Morning/>
     }
+    if game.phase == :paused { <PauseDialog/> }
     <tooltips.Tooltips/>
   </main>
 }

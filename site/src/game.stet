@@ -7,7 +7,7 @@ import ./rules/tune { notes_for }
 import ./rules/house { Weather }
 import ./rules/night { Move, Night }
 
-pub type Phase = evening | playing | morning
+pub type Phase = evening | playing | paused | morning
 
 // A replay waits this long before its first note, so that dragging across the graph is silent.
 const seek_delay_ms = 150
@@ -41,6 +41,22 @@ pub fn begin() {
 
 pub fn make(move: Move) {
   if @phase == :playing { @tonight.make(move) }
+}
+
+pub fn pause() {
+  if @phase == :playing { @phase = :paused }
+}
+
+pub fn resume() {
+  Speaker.switch_on()
+  if @phase == :paused { @phase = :playing }
+}
+
+task pause_when_hidden {
+  loop {
+    await Window.wait_for(["visibilitychange"])
+    if not Window.is_visible() { pause() }
+  }
 }
 
 task pass_time {

@@ -1,5 +1,5 @@
 import test_tabs { wait }
-import ./playing { QuietSpeaker, begin_night, played }
+import ./playing { QuietSpeaker, begin_night, meter, played }
 
 with test_tabs, Speaker = QuietSpeaker {}
 
@@ -13,4 +13,35 @@ test "the player hears the clock on every other step, until the page is muted" {
   tab.click("Mute")
   wait(300ms)
   expect played().size == 5
+}
+
+test "a pause is no silence to her, since the night stands still" {
+  tab = begin_night()
+  tab.click("Clock")
+  wait(600ms)
+  tab.press("p")
+  tab.press("x")
+  wait(1m)
+  expect played().size == 3
+  tab.click("Carry on")
+  wait(900ms)
+  expect played().size == 6
+  expect meter(tab, "Loudness") == 6 and meter(tab, "How near she is to waking") == 0
+}
+
+test "leaving the tab pauses the night" {
+  tab = begin_night()
+  tab.hide()
+  wait(1m)
+  tab.show()
+  wait(1s)
+  expect played().size == 1 and tab.is_visible("Carry on")
+  tab.press("escape")
+  expect not tab.is_visible("Carry on")
+}
+
+test "no run of random clicks breaks the page" {
+  tab = begin_night()
+  wait(2400ms)
+  tab.run_random_steps(60)
 }

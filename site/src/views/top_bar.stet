@@ -9,7 +9,7 @@ pub view TopBar() {
 
   <header>
     <h1>"Almost Asleep"</h1>
-    if game.phase == :playing {
+    if game.phase is :playing | :paused {
       <span class="time">{time_at(game.tonight.step())}</span>
       <span class="eyes" role="img" aria-label="{@awakenings} of {max_awakenings} awakenings">
         for index in 0..max_awakenings {
@@ -18,6 +18,14 @@ pub view TopBar() {
           </span>
         }
       </span>
+      <button
+        class="ghost icon"
+        aria-label="Pause"
+        data-tip="Pause, and see the keys"
+        on.click={game.pause()}
+      >
+        <Icon name={icons.pause}/>
+      </button>
     }
     <button
       class="ghost icon"

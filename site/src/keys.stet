@@ -1,0 +1,57 @@
+// Playing by the keyboard.
+import widgets/shortcuts { Command, Keys, Listener }
+import ./game
+import ./rules/advice { most_urgent }
+import ./rules/floor_plan { destinations }
+import ./rules/sounds { Source }
+
+pub table Shortcut | label: Str                   | keys: Keys {
+  next_trouble     | "Go to the next trouble"     | "n"
+  hurry            | "Hurry or tiptoe"            | "h"
+  previous_thing   | "Previous thing"             | "left"
+  next_thing       | "Next thing"                 | "right"
+  softer           | "Softer"                     | "down"
+  louder           | "Louder"                     | "up"
+  act              | "Nudge, catch or keep going" | "space"
+  stop             | "Stop it"                    | "x"
+  pause            | "Pause"                      | "p"
+  mute             | "Mute"                       | "m"
+}
+
+pub const commands = Shortcut.all[..].map(id => Command { id, label: id.label, keys: id.keys })
+
+var listener = Listener()
+
+pub fn press(event: KeyEvent) {
+  if game.phase != :playing { return }
+  if shortcut_for(event, edit @listener) is some(shortcut) { run(shortcut) }
+}
+
+fn shortcut_for(event: KeyEvent, edit keyboard: Listener) -> Shortcut? {
+  shortcut = keyboard.press(event, commands)
+
+  // A key that's held down would otherwise slam a sound from one end of its dial to the other.
+  if event.repeat { none } else { shortcut }
+}
+
+fn run(shortcut: Shortcut) {
+  goal = game.tonight.walker.goal
+  match shortcut {
+    :next_trouble => game.make(:go_to(most_urgent(game.tonight, besides: goal) else return))
+    :hurry => game.make(:hurry)
+    // The player starts out between the clock and the pan.
+    :previous_thing => game.make(:go_to(neighbor(goal else :pan, -1)))
+    :next_thing => game.make(:go_to(neighbor(goal else :clock, 1)))
+    :softer => game.make(:softer)
+    :louder => game.make(:louder)
+    :act => game.make(if game.tonight.allows(:rescue) { :rescue } else { :nudge })
+    :stop => game.make(:stop)
+    :pause => game.pause()
+    :mute => game.toggle_mute()
+  }
+}
+
+fn neighbor(source: Source, offset: Int) -> Source {
+  index = destinations.find(source) else panic("the player only heads for destinations")
+  destinations[(index + offset).floor_mod(destinations.size)]
+}

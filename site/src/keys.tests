@@ -1,0 +1,42 @@
+import test_tabs { css, wait }
+import ./audio/speaker { Speaker }
+import ./playing { QuietSpeaker, begin_night, meter, text_of }
+
+with test_tabs, Speaker = QuietSpeaker {}
+
+test "the radiator can be tended with keys alone" {
+  tab = begin_night()
+  wait(2400ms)
+  tab.press("n")
+  tab.press("h")
+  wait(1200ms)
+  for key in ["down", "down", "up", "space"] { tab.press(key) }
+  expect meter(tab, "Loudness") == 3 and text_of(tab, ".nudge") == "Nudge it into time: 2 to go"
+  tab.press("x")
+  expect meter(tab, "Loudness") == 0
+}
+
+test "the arrows go along each story, and round from the cellar to the attic" {
+  tab = begin_night()
+  tab.press("left")
+  expect text_of(tab, ".tending h2") == "Clock"
+  for name in ["Pan", "Refrigerator", "Furnace", "Water pipe", "Cellar door", "Shutter"] {
+    tab.press("right")
+    expect text_of(tab, ".tending h2") == name
+  }
+}
+
+test "Space nudges, and doesn't also press the button that was last clicked" {
+  tab = begin_night()
+  tab.click("Radiator")
+  wait(2400ms)
+  tab.click("Softer")
+  tab.press("space")
+  expect meter(tab, "Loudness") == 3 and text_of(tab, ".nudge") == "Nudge it into time: 2 to go"
+}
+
+test "a key that's held down counts once" {
+  var keyboard = Listener()
+  expect shortcut_for(KeyEvent { key: "ArrowDown" }, edit keyboard) == :softer
+  expect shortcut_for(KeyEvent { key: "ArrowDown", repeat: true }, edit keyboard) is none
+}
