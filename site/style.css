@@ -41,6 +41,9 @@ button { touch-action: manipulation }
 }
 .stir-number.awakening { border-radius: 4px; background: var(--alarm) }
 
+.earned { color: var(--candle) }
+.earned svg { fill: currentColor }
+
 @media (prefers-reduced-motion: reduce) {
   * { animation: none !important }
 }

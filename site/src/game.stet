@@ -1,11 +1,13 @@
 // The page's state: which night is being played, and whether it's running.
 import ./audio/speaker { Speaker }
 import ./frame_timer { start_timer }
+import ./records
+import ./rules/house { Weather }
+import ./rules/night { Move, Night }
+import ./rules/report { stars }
 import ./rules/sleeper { Entry }
 import ./rules/sounds { step_ms }
 import ./rules/tune { notes_for }
-import ./rules/house { Weather }
-import ./rules/night { Move, Night }
 
 pub type Phase = evening | playing | paused | morning
 
@@ -70,7 +72,9 @@ task pass_time {
     for step in first_new_step..@tonight.sleeper.diary.size { sound(step, @tonight.elapsed_ms) }
   }
 
-  // The pause lets the last sound ring out, and keeps a late click from landing on the report.
+  records.add(@tonight.house.weather, stars(@tonight).size)
+
+  // The wait lets the last sound ring out, and keeps a late click from landing on the report.
   await sleep(2s)
   @playhead = @tonight.step()
   @phase = :morning

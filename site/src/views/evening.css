@@ -12,3 +12,5 @@ h2 { font-size: 1.45rem }
 small { color: var(--muted-foreground) }
 .begin { width: 100%; height: 2.9rem; font-size: 1rem }
 .footnote { text-align: center }
+
+.best { display: flex; grid-area: 1 / 2 / 3; align-self: center; gap: 2px; color: #565c96 }

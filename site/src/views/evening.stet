@@ -1,6 +1,9 @@
 // The first screen, which explains the game and offers a choice of nights.
+import icons { Icon }
 import ../game
+import ../records
 import ../rules/house { Weather }
+import ../rules/report { Star }
 
 pub table title(weather: Weather) -> Str {
   :still => "A still night"
@@ -26,17 +29,27 @@ pub view Evening() {
         <button
           class="plain"
           aria-label={title(weather)}
+          aria-description="{blurb(weather)} Your best is {records.best_stars(weather)} of 3 stars."
           aria-pressed={game.tonight.house.weather == weather}
           on.click={game.choose(weather)}
         >
           <strong>{title(weather)}</strong>
           <small>{blurb(weather)}</small>
+          <BestStars count={records.best_stars(weather)}/>
         </button>
       }
     </div>
     <button class="primary begin" on.click={game.begin()}>"Put out the light"</button>
     <small class="footnote">"A night takes about three minutes. Turn your sound on."</small>
   </section>
+}
+
+view BestStars(count: Int) {
+  <span class="best">
+    for index in 0..Star.all.size {
+      <span class.earned={index < count}><Icon name={icons.star}/></span>
+    }
+  </span>
 }
 
 pub view HowTo() {

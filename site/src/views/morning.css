@@ -11,8 +11,6 @@ dd { margin: 0; font: 2.4rem/1.1 var(--font-heading) }
 ul, ol { margin: 0; padding: 0; list-style: none }
 li { display: flex; align-items: center; gap: 0.6rem; margin: 0 }
 .stars { display: grid; gap: 0.3rem; color: var(--muted-foreground) }
-.earned { color: var(--candle) }
-.earned :global(svg) { fill: currentColor }
 
 .recording { --graph-height: 9rem; grid-column: 1 / -1; padding: 1rem 1.5rem 1.25rem 1rem }
 .recording header { display: flex; align-items: center; gap: 0.9rem; margin-bottom: 0.5rem }

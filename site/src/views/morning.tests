@@ -69,6 +69,9 @@ test "a night that's tended as the page advises ends in music, and its report fo
   peak = try outcome.unrest.max()
   expect text_of(tab, ".stirs small")
     == "{time_at(try outcome.unrest.find(peak))}, {peak / 10}% awake"
+
+  tab.reload()
+  expect tab.count(css("[aria-label='A still night'] .earned")) == 3
 }
 
 test "listening plays the same night again, and then stops" {
