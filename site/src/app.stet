@@ -15,6 +15,14 @@ import ./views/top_bar { TopBar }
 
 with Speaker = BrowserSpeaker {}
 
+// On a phone, the button that changes the screen is far down the page.
+task start_each_screen_at_its_top {
+  restart on game.phase
+
+  await next_draw()
+  Window.scroll_into_view("top-bar")
+}
+
 view Page() {
   <main class="dark" on.keydown={keys.press(event)}>
     <TopBar/>

@@ -71,3 +71,15 @@ test "hurrying gets there sooner, and the fan can't go past either end of its di
   for _ in 0..5 { tab.click("Louder") }
   expect tab.is_disabled("Louder") and meter(tab, "Loudness") == 5
 }
+
+test "on a phone, the night opens with the house and its controls in view" {
+  set_time_limit(120s)
+  tab = open_tab("/")
+  tab.resize(360, 700)
+  tab.click("Put out the light")
+  wait(1s)
+  expect tab.bounding_box(css("h1")).y >= 0.0
+  controls = tab.bounding_box(css(".tending"))
+  expect controls.y + controls.height <= 700.0
+  expect not tab.overflows_horizontally(css("html"))
+}

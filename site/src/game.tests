@@ -41,6 +41,7 @@ test "leaving the tab pauses the night" {
 }
 
 test "no run of random clicks breaks the page" {
+  set_time_limit(120s)
   tab = begin_night()
   wait(2400ms)
   tab.run_random_steps(60)

@@ -68,7 +68,9 @@ const slight_startle = 4
 
 pub fn Beat.impression(self, source: Source) -> Impression {
   if @peak(source) == 0 { return :nothing }
-  if @peak(source) <= @cover(source) { return :masked }
+
+  // Two familiar sounds that are equally loud make a chord, and neither is shown as hidden.
+  if @peak(source) <= @cover(source) and @familiar(source) < @cover(source) { return :masked }
   if @startle(source) <= slight_startle { return :familiar }
   if @surprise(source) > 0 { :sudden } else { :missed }
 }

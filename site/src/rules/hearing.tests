@@ -29,3 +29,9 @@ test "a fan covers nothing if it has just started or just stopped" {
   expect beat([], [(:fan, 40), (:radiator, 40)]).startle(:radiator) == 100
   expect beat([(:fan, 40)], [(:radiator, 40)]).startle(:radiator) == 100
 }
+
+test "of two familiar sounds in one range, only a softer one is shown as masked" {
+  chord: List<(Source, Loudness)> = [(:radiator, 30), (:rocker, 30), (:shutter, 20)]
+  impressions = chord.map(((source, _)) => beat(chord, chord).impression(source))
+  expect impressions == [:familiar, :familiar, :masked]
+}

@@ -17,10 +17,11 @@ header { display: flex; align-items: center; gap: 0.5rem }
 .accustomed::before { content: ""; position: absolute; left: calc(50% - 1px); bottom: 90%; width: 2px; height: 30px; background: var(--foreground) }
 
 .main-move { width: 100%; height: 2.9rem }
+.advice + .main-move { margin-top: 3.2rem }
 .nudge { position: relative; padding-bottom: 0.9rem; transition: none }
 .nudge.now { border-color: var(--candle); background: #f5c77738 }
 .light { position: absolute; bottom: 5px; width: 10px; height: 10px; translate: -50% 0; border-radius: 50%; background: var(--muted-foreground) }
 .now .light { background: var(--candle); box-shadow: 0 0 10px 2px var(--candle) }
 
 .elsewhere { margin-top: auto; color: var(--muted-foreground) }
-.elsewhere button { color: var(--alarm) }
+.elsewhere button { gap: 0.3em; color: var(--alarm) }

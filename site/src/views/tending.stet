@@ -17,6 +17,17 @@ pub view Tending() {
       <p class="advice">
         "Pick anything in the house to tiptoe over to it. Ida already knows the clock by heart, so think twice before you touch that."
       </p>
+      <p class="muted wide-only">
+        "Or use the keys: "
+        <kbd>"N"</kbd>
+        " goes to the next trouble, "
+        <kbd>"↓"</kbd>
+        " eases it and "
+        <kbd>"Space"</kbd>
+        " nudges it. "
+        <kbd>"P"</kbd>
+        " pauses, and lists the rest."
+      </p>
     }
     <Elsewhere/>
   </section>

@@ -7,7 +7,7 @@ import ../rules/stirs { max_awakenings }
 pub view TopBar() {
   live awakenings = game.tonight.sleeper.stirs.awakenings.size
 
-  <header>
+  <header id="top-bar">
     <h1>"Almost Asleep"</h1>
     if game.phase is :playing | :paused {
       <span class="time">{time_at(game.tonight.step())}</span>
