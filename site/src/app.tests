@@ -1,5 +1,5 @@
 import test_tabs { css, open_tab, wait }
-import ./playing { QuietSpeaker, begin_night, meter, text_of }
+import ./playing { QuietSpeaker, begin_night, meter, tend, text_of }
 
 with test_tabs, Speaker = QuietSpeaker {}
 
@@ -82,4 +82,16 @@ test "on a phone, the night opens with the house and its controls in view" {
   controls = tab.bounding_box(css(".tending"))
   expect controls.y + controls.height <= 700.0
   expect not tab.overflows_horizontally(css("html"))
+}
+
+test "something that's about to give way shows a burning fuse, until it's rescued" {
+  tab = begin_night()
+  tend(tab, 14)
+  expect tab.count(css(".fuse")) == 1 and text_of(tab, ".flag").starts_with("about to")
+  tab.click(css(".elsewhere button"))
+  wait(6s)
+  tab.click(css(".main-move.primary"))
+  expect tab.count(css(".flag")) == 0
+  wait(4800ms)
+  expect tab.count(css(".step.sudden, .step.missed")) == 0
 }

@@ -55,6 +55,10 @@ fn expectation(steps: [List<Sound>], step: Int, source: Source) -> Int {
   if step < 8 { return at_bedtime }
   last = steps[step - 8][Int(source)]
   heard_before = if step < 16 { at_bedtime } else { steps[step - 16][Int(source)].heard }
+  if last.heard > last.expected and source.kind == :hum {
+    return last.heard - (last.heard - last.expected) / 5
+  }
+
   if last.heard > last.expected and heard_before == 0 { return last.expected }
   last.heard + (last.expected - last.heard) * 3 / 5
 }

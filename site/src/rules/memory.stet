@@ -1,5 +1,5 @@
 // What the sleeper expects at each step of the bar, and how she learns it.
-import ./sounds { Loudness, Mix, Slot, Source, steps_per_bar }
+import ./sounds { Kind, Loudness, Mix, Slot, Source, steps_per_bar }
 
 pub type Memory { expectations: [Mix; steps_per_bar], last_bar: [Mix; steps_per_bar] }
 
@@ -24,16 +24,22 @@ pub fn Memory.learn(edit self, slot: Slot, heard: Mix) {
   }
 
   (expected, last) = (@expectations[slot], @last_bar[slot])
-  @expectations[slot] =
-    Mix.filled_by(source => adapt(expected.level(source), last.level(source), heard.level(source)))
+  @expectations[slot] = Mix.filled_by(
+    source => adapt(source.kind, expected.level(source), last.level(source), heard.level(source))
+  )
   @last_bar[slot] = heard
 }
 
-// Each hearing closes two fifths of the gap. That's rounded up, so that no gap lasts forever.
-fn adapt(expected: Loudness, last: Loudness, heard: Loudness) -> Loudness {
-  change = ((heard - expected).abs() * 2).ceil_div(5)
-  if heard < expected { return expected - change }
+// Each hearing closes part of the gap between what she expected and what she heard.
+fn adapt(kind: Kind, expected: Loudness, last: Loudness, heard: Loudness) -> Loudness {
+  if heard < expected { return expected - fifths(2, expected - heard) }
 
-  // A sound has to come twice before she learns it, or she'd be waiting for the pan to fall again.
-  if last == 0 { expected } else { expected + change }
+  // A hum repeats on every step, so she takes to it quickly.
+  if kind == :hum { return expected + fifths(4, heard - expected) }
+
+  // Any other sound has to come twice, or she'd be waiting for the pan to fall again.
+  if last == 0 { expected } else { expected + fifths(2, heard - expected) }
 }
+
+// This rounds up, so that no gap lasts forever.
+fn fifths(count: Int, gap: Loudness) -> Int { (gap * count).ceil_div(5) }

@@ -17,10 +17,11 @@ test "she doesn't wait for a single crash to come again" { expect expectations([
 
 // The widest gap closes as 100, 60, 36, 21, 12, 7, 4, 2, 1, 0.
 test "whatever repeats is learned exactly within nine repeats" {
+  kind = each(Kind.all)
   for start in 0..=100 {
     for heard in 0..=100 {
       var expected: Loudness = start
-      for _ in 0..9 { expected = adapt(expected, heard, heard) }
+      for _ in 0..9 { expected = adapt(kind, expected, heard, heard) }
       expect expected == heard
     }
   }

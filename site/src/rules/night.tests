@@ -79,3 +79,16 @@ test "a house that nobody tends wakes her three times" (weather: Weather, seed: 
   expect night.ending() == :gave_up
   expect night.sleeper.stirs.awakenings[2].step == night.sleeper.diary.size - 1
 }
+
+test "a fan that's eased up lets her sleep through a radiator that would have woken her" {
+  (notches, awakenings) = each((0, 1), (5, 0))
+  var night = Night(:still, 1)
+  night.make(:go_to(:fan))
+  night.advance(1500)
+  for bar in 0..10 {
+    if bar < notches { night.make(:louder) }
+    night.advance(2400)
+  }
+
+  expect night.sleeper.stirs.awakenings.size == awakenings
+}
