@@ -1,5 +1,4 @@
 // Everything in the house that can make a sound, and the grid of time that it sounds on.
-import arrays
 
 pub const step_ms = 300
 pub const steps_per_bar = 8
@@ -54,7 +53,9 @@ pub fn Mix.of(sounds: [(Source, Loudness)]) -> Mix {
 }
 
 pub fn Mix.filled_by(level_of: fn(Source) -> Loudness) -> Mix {
-  Mix { levels: arrays.filled_by(index => level_of(Source.all[index])) }
+  var mix = Mix.silence()
+  for source in Source.all { mix.set(source, level_of(source)) }
+  mix
 }
 
 pub fn Mix.level(self, source: Source) -> Loudness { @levels[Int(source)] }
