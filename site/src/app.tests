@@ -67,9 +67,22 @@ test "hurrying gets there sooner, and the fan can't go past either end of its di
   tab.click("Fan")
   tab.click("Hurry, and let the floor squeak")
   wait(600ms)
+  expect tab.attribute(css("g.ghost"), "transform") == "translate(401.0 325.0)"
   expect tab.is_disabled("Softer") and tab.is_disabled("Stop")
   for _ in 0..5 { tab.click("Louder") }
   expect tab.is_disabled("Louder") and meter(tab, "Loudness") == 5
+}
+
+test "the dial's marker lags behind, at the loudness that she's used to" {
+  set_time_limit(120s)
+  tab = begin_night()
+  tab.click("Fan")
+  wait(1500ms)
+  tab.click("Louder")
+
+  // After one bar she expects 8 of its 10, on a dial that goes up to 50.
+  wait(2400ms)
+  expect tab.attribute(css(".accustomed"), "style") == "left: 16%;"
 }
 
 test "on a phone, the night opens with the house and its controls in view" {
@@ -85,11 +98,15 @@ test "on a phone, the night opens with the house and its controls in view" {
 }
 
 test "something that's about to give way shows a burning fuse, until it's rescued" {
+  set_time_limit(120s)
   tab = begin_night()
   tend(tab, 14)
   expect tab.count(css(".fuse")) == 1 and text_of(tab, ".flag").starts_with("about to")
   tab.click(css(".elsewhere button"))
   wait(6s)
+
+  // By now 11 of the fuse's 32 steps are left.
+  expect tab.attribute(css(".fuse"), "style") == "width: 34%;"
   tab.click(css(".main-move.primary"))
   expect tab.count(css(".flag")) == 0
   wait(4800ms)

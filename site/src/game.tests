@@ -13,6 +13,9 @@ test "the player hears the clock on every other step, until the page is muted" {
   tab.click("Mute")
   wait(300ms)
   expect played().size == 5
+
+  // Each step is played in the frame that it falls in, and the frames here are 50 ms apart.
+  expect Speaker.play.calls.all(call => 0 <= call.args.late_ms <= 50)
 }
 
 test "a pause is no silence to her, since the night stands still" {

@@ -38,6 +38,14 @@ test "a hum covers once she's used to it, and drowns out a softer rhythm" {
   expect conditions(:clock, moves)[8] == :drowned
 }
 
+test "something that's about to give way comes before a noise that's swelling" {
+  var night = Night(:still, 1)
+  night.advance(16_800)
+  urgent = try most_urgent(night)
+  expect night.house.thing(urgent).countdown is not none
+  expect most_urgent(night, besides: urgent) == :radiator
+}
+
 test "someone who follows the advice slowly sees a still night out, with all of its music" {
   night = follow_advice(:still, each(0..5), 3000)
   expect night.sleeper.stirs.awakenings.is_empty() and night.sleeper.voices().size == 6
