@@ -14,7 +14,7 @@ pub view Gauge() {
 
   <section class="panel gauge {@mood.name}" aria-label="Ida">
     <svg viewBox="-30 -30 60 60" aria-hidden="true"><Face mood={@mood}/></svg>
-    <h2>"Ida is {@mood.label}"</h2>
+    <h2 aria-live="polite">"Ida is {@mood.label}"</h2>
     <div class="track" role="meter" aria-label="How near she is to waking" aria-valuenow={@percent}>
       <div class="fill" style.width="{@percent}%"></div>
     </div>
