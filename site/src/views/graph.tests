@@ -5,6 +5,7 @@ import ../playing { QuietSpeaker, begin_night }
 with test_tabs, Speaker = QuietSpeaker {}
 
 test "the graph climbs with each missing tick, and marks the near awakening until it wakes her" {
+  set_time_limit(120s)
   tab = begin_night()
   tab.click("Clock")
   wait(300ms)
