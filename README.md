@@ -32,10 +32,10 @@ played muted (M). P pauses it.
 
 | Rule | Proved | Only tested |
 |-|-|-|
-| She's startled by the difference between what she expected and what she heard. | A sound startles her exactly when it differs and isn't wholly masked. Losing a sound is exactly as bad as gaining it. A step that's just as she expected never adds to her unrest. | How large a startle is, and that stopping the clock is worse than dropping the pan. |
+| She's startled by the difference between what she expected and what she heard. | While she's asleep, a sound startles her exactly when it differs and isn't wholly masked. Losing a sound is exactly as bad as gaining it. A step that's just as she expected never adds to her unrest. | How large a startle is, and that stopping the clock is worse than dropping the pan. |
 | She hears the same events as the player. | Her diary records what she heard, and a step's notes are those sounds, once each and just as loud. A move changes nothing in her by itself. | That the page sends those notes to the speaker. A separate model rebuilds whole nights' graphs and causes from the played notes alone. |
 | She learns whatever repeats. | Each repeat of a sound or a silence brings her expectation closer to it. | That it's exact within nine repeats, and that one crash isn't learned. |
-| A sound masks only others in its own pitch range. | Nothing in another range changes a startle. A steady sound hides any in its range that's no louder. Masking never makes a startle worse, and sounds that break a silence can't hide each other. | That each note's pitch is in its source's range. |
+| A sound masks only others in its own pitch range. | Nothing in another range changes a startle. A steady sound hides any change in its range that's no louder. Masking never makes a startle worse, and sounds that come when she expects silence can't hide each other. | That each note's pitch is in its source's range. |
 | Each awakening names one cause. | She wakes exactly when her unrest reaches the limit. The one cause that's named has a share of that unrest, and no other has more. | That each startle is put down to the right cause, and what the page then says. |
 | Three awakenings end the night. | She gives up exactly at the third, there's never a fourth, and time stops in a night that has ended. | That the report follows. |
 | The graph shows every near awakening. | Whenever she's between halfway and waking, a near awakening at least that high is on record. It's kept unless that same spell goes on to wake her. | Gathering them into a list, and drawing them. |
