@@ -1,8 +1,27 @@
-import test_tabs { css, wait }
+import test_tabs { BrowserTab, css, wait }
 import ../audio/speaker { Speaker }
-import ../playing { QuietSpeaker, begin_night }
+import ../playing { QuietSpeaker, begin_night, neglect, played, text_of }
 
 with test_tabs, Speaker = QuietSpeaker {}
+
+// How high the line is at each step, from 0 at "sound asleep" to 100 at "awake".
+fn line(tab: BrowserTab) -> List<Int> {
+  points = tab.attribute(css(".graph polyline"), "points") else panic("there's no line")
+  var heights = List<Int>()
+  for point in points.words() {
+    depth = point.strip_prefix("{heights.size},")?.to_int() else panic("a step is out of place")
+    heights.push(100 - depth)
+  }
+
+  heights
+}
+
+fn steps_at_awake(tab: BrowserTab) -> List<Int> {
+  heights = line(tab)
+  steps(0, heights.size).filter(step => heights[step] == 100)
+}
+
+fn steps(first: Int, count: Size) -> List<Int> { List.filled_by(count, index => first + index) }
 
 test "the graph climbs with each missing tick, and marks the near awakening until it wakes her" {
   set_time_limit(120s)
@@ -22,4 +41,34 @@ test "the graph climbs with each missing tick, and marks the near awakening unti
 
   wait(1800ms)
   expect tab.count(css(".mark")) == 1 and tab.count(css(".mark.awakening")) == 1
+}
+
+test "the line stays at awake while she lies awake, and comes down when she falls asleep" {
+  tab = begin_night()
+  tab.click("Clock")
+  wait(300ms)
+  tab.click("Stop")
+
+  // She wakes at step 13, and it's now step 44.
+  wait(12_900ms)
+  expect text_of(tab, ".gauge h2") == "Ida is awake"
+  expect line(tab)[..8] == [0, 0, 22, 21, 43, 41, 63, 61]
+  expect steps_at_awake(tab) == steps(13, 32)
+
+  wait(300ms)
+  expect text_of(tab, ".gauge h2") == "Ida is sound asleep"
+  expect line(tab)[44..] == [100, 0]
+  expect tab.attribute(css(".mark"), "data-tip") == "11:08 pm: the missing tick of the clock"
+  expect tab.count(css(".mark")) == 1
+}
+
+test "the morning's line is at awake for each stretch that she lay awake, and ends there" {
+  tab = begin_night()
+  neglect(tab)
+
+  // She woke at 11:36 pm, 12:05 am and 12:30 am.
+  expect steps_at_awake(tab) == steps(59, 32) + steps(105, 32) + [145]
+  expect line(tab).size == 146 and played().size == 146
+  expect tab.count(css(".mark.awakening")) == 3
+  expect tab.texts(css(".stirs p")).count(row => row.starts_with("Woken by")) == 3
 }
