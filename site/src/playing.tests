@@ -1,7 +1,9 @@
 // Steps that the page tests share.
 import test_tabs { BrowserTab, css, open_tab, wait }
 import ./audio/speaker { Speaker }
+import ./rules/house { Weather }
 import ./rules/tune { Note }
+import ./views/evening { title }
 
 pub data QuietSpeaker {}
 
@@ -13,11 +15,12 @@ pub QuietSpeaker is Speaker {
 // The notes of each step that has been played.
 pub fn played() -> List<List<Note>> { Speaker.play.calls.map(call => call.args.notes) }
 
-// Returns a tab that's a tenth of a second into a still night. From there, a wait of whole steps
-// keeps clear of their edges, and a wait of whole pulses is in time for a nudge.
-pub fn begin_night() -> BrowserTab {
+// Returns a tab that's a tenth of a second into a night. From there, a wait of whole steps keeps
+// clear of their edges, and a wait of whole pulses is in time for a nudge.
+pub fn begin_night(weather: Weather = :still) -> BrowserTab {
   tab = open_tab("/")
   tab.set_frame_rate(20)
+  tab.click(title(weather))
   tab.click("Put out the light")
   wait(150ms)
   tab

@@ -2,7 +2,7 @@
 import ./hearing { Beat }
 import ./memory { Memory }
 import ./sounds { Mix, Source, steps_per_bar }
-import ./stirs { Stir, Stirs, max_awakenings, stirring_unrest, waking_unrest }
+import ./stirs { Stir, Stirs, max_awakenings, percent_awake, stirring_unrest, waking_unrest }
 import ./unrest { Cause, Unrest }
 
 // After waking she lies listening for this long. She goes on learning, but can't be startled.
@@ -16,6 +16,7 @@ const voice_leeway = 10
 
 // How one step went. `voices` are the sources that were part of the music.
 pub data Entry { beat: Beat, unrest: Int, is_awake: Bool, voices: List<Source> }
+  where is_awake or unrest < waking_unrest
 
 pub table Mood | label: Str {
   deep         | "sound asleep"
@@ -28,6 +29,13 @@ pub fn Entry.mood(self) -> Mood {
   if @is_awake { return :awake }
   if @unrest >= stirring_unrest { return :stirring }
   if @unrest >= stirring_unrest / 2 { :restless } else { :deep }
+}
+
+// How near she was to waking, as a percentage.
+pub fn Entry.wakefulness(self) -> Int {
+  claim (result == 100) == (@mood() == :awake)
+
+  percent_awake(@unrest)
 }
 
 pub type Sleeper {
@@ -55,6 +63,10 @@ pub fn latest_beats(diary: [Entry], count: Size) -> List<Beat> {
 pub fn Sleeper.hear(edit self, heard: Mix) {
   proved require not @has_given_up()
   claim @diary.size == old @diary.size + 1 and @diary[@diary.size - 1].beat.heard == heard
+
+  // The diary says truly whether she's awake, and what it says of earlier steps never changes.
+  claim (@mood() == :awake) == @is_awake()
+  claim @diary[..old @diary.size] == old @diary
 
   // She wakes exactly when her unrest reaches the limit.
   claim @stirs.awakenings.size

@@ -10,9 +10,8 @@ const hours = ["11", "12", "1", "2", "3", "4", "5", "6"]
 pub fn across(step: Int) -> F64 { 100.0 * F64(step) / F64(steps_per_night) }
 
 pub view UnrestGraph(ida: Sleeper) {
-  live points = List
-    .filled_by(ida.diary.size, step => "{step},{100 - percent_awake(ida.diary[step].unrest)}")
-    .join(" ")
+  live points =
+    List.filled_by(ida.diary.size, step => "{step},{100 - ida.diary[step].wakefulness()}").join(" ")
 
   <div class="graph">
     <div class="level waking"><span>"awake"</span></div>

@@ -1,6 +1,8 @@
+import random
 import test_tabs { BrowserTab, css, wait }
 import ../audio/speaker { Speaker }
-import ../playing { QuietSpeaker, begin_night, neglect, played, text_of }
+import ../playing { QuietSpeaker, begin_night, meter, neglect, played, text_of }
+import ../rules/house { Weather }
 
 with test_tabs, Speaker = QuietSpeaker {}
 
@@ -71,4 +73,29 @@ test "the morning's line is at awake for each stretch that she lay awake, and en
   expect line(tab).size == 146 and played().size == 146
   expect tab.count(css(".mark.awakening")) == 3
   expect tab.texts(css(".stirs p")).count(row => row.starts_with("Woken by")) == 3
+}
+
+// A night takes seconds to play, so the keys are drawn from a few seeds.
+test "the graph keeps what her meter showed, and is at awake just when she was" {
+  set_time_limit(120s)
+  weather = each(Weather.all)
+  var rng = random.new(each(0..2) * Weather.all.size + Int(weather))
+  tab = begin_night(weather)
+  tab.set_frame_rate(10)
+  var shown = List<Int>()
+  while Speaker.play.calls.size > shown.size {
+    shown.push(meter(tab, "How near she is to waking"))
+    heights = line(tab)
+    expect (heights.last() == 100) == (text_of(tab, ".gauge h2") == "Ida is awake")
+    expect heights == shown
+
+    if rng.chance(0.3) {
+      tab.press(try rng.choice(["n", "h", "left", "right", "down", "up", "space", "x"]))
+    }
+
+    wait(300ms)
+  }
+
+  wait(2s)
+  expect tab.count(css(".morning .graph")) == 1 and line(tab) == shown
 }
