@@ -39,6 +39,7 @@ played muted (M). P pauses it.
 | Each awakening names one cause. | She wakes exactly when her unrest reaches the limit. The one cause that's named has a share of that unrest, and no other has more. | That each startle is put down to the right cause, and what the page then says. |
 | Three awakenings end the night. | She gives up exactly at the third, there's never a fourth, and time stops in a night that has ended. | That the report follows. |
 | The graph shows every near awakening. | Whenever she's between halfway and waking, a near awakening at least that high is on record. It's kept unless that same spell goes on to wake her. | Gathering them into a list, and drawing them. |
+| The graph shows what her meter showed, and is at "awake" exactly when she is. | A step's height is 100% exactly when she's awake at that step. Hearing a new step changes no earlier one. | The height while she's asleep, and that the meter and both graphs draw those heights. |
 
 The proofs cover calls that return, and don't rule out a panic. Walking, the weather, the stars and
 the controls are only tested. No test checks the waveform that the synthesizer makes. Its levels and

@@ -5,6 +5,7 @@ import ./rules/tune { Note }
 
 pub data Outcome {
   unrest: List<Int> = [],
+  is_awake: List<Bool> = [],
   causes: List<Text> = [],
   voices: List<List<Source>> = [],
 }
@@ -31,6 +32,9 @@ pub fn sleep_through(played: [List<Note>]) -> Outcome {
       outcome.causes.push(commonest(replace(edit blame, Deque<Text>())))
       woke_at = step
     }
+
+    // She's awake for the step when she wakes, and the 31 after it.
+    outcome.is_awake.push(step <= woke_at + 31)
   }
 
   outcome

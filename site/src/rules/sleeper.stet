@@ -31,11 +31,12 @@ pub fn Entry.mood(self) -> Mood {
   if @unrest >= stirring_unrest / 2 { :restless } else { :deep }
 }
 
-// How near she was to waking, as a percentage.
+// How near she was to waking, as the percentage that her meter and the graph both show. Unrest
+// alone can't say, since waking clears it.
 pub fn Entry.wakefulness(self) -> Int {
   claim (result == 100) == (@mood() == :awake)
 
-  percent_awake(@unrest)
+  if @is_awake { 100 } else { percent_awake(@unrest) }
 }
 
 pub type Sleeper {
@@ -53,6 +54,8 @@ pub fn Sleeper.is_awake(self) -> Bool { @steps_until_asleep > 0 }
 pub fn Sleeper.has_given_up(self) -> Bool { @stirs.awakenings.size == max_awakenings }
 
 pub fn Sleeper.mood(self) -> Mood { @diary.last()?.mood() else :deep }
+
+pub fn Sleeper.wakefulness(self) -> Int { @diary.last()?.wakefulness() else 0 }
 
 pub fn Sleeper.voices(self) -> List<Source> { @diary.last()?.voices else [] }
 

@@ -2,15 +2,10 @@
 import ../game
 import ../picture/people { Face }
 import ../rules/sleeper { Sleeper }
-import ../rules/stirs { stirring_unrest, waking_unrest }
 
 pub view Gauge() {
   live mood = game.tonight.sleeper.mood()
-  live percent = if @mood == :awake {
-    100
-  } else {
-    stirs.percent_awake(game.tonight.sleeper.unrest.total)
-  }
+  live percent = game.tonight.sleeper.wakefulness()
 
   <section class="panel gauge {@mood.name}" aria-label="Ida">
     <svg viewBox="-30 -30 60 60" aria-hidden="true"><Face mood={@mood}/></svg>

@@ -7,8 +7,10 @@ import ../rules/sounds { Source }
 with test_tabs, Speaker = QuietSpeaker {}
 
 fn check_report(tab: BrowserTab, outcome: Outcome) {
-  points =
-    List.filled_by(outcome.unrest.size, step => "{step},{max(0, 100 - outcome.unrest[step] / 10)}")
+  points = List.filled_by(
+    outcome.unrest.size,
+    step => "{step},{if outcome.is_awake[step] { 0 } else { 100 - outcome.unrest[step] / 10 }}",
+  )
   expect tab.attribute(css(".graph polyline"), "points") == points.join(" ")
 
   awakenings = tab.texts(css(".stirs p")).filter(line => line.starts_with("Woken"))
