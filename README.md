@@ -39,7 +39,7 @@ played muted (M). P pauses it.
 | Each awakening names one cause. | She wakes exactly when her unrest reaches the limit. The one cause that's named has a share of that unrest, and no other has more. | That each startle is put down to the right cause, and what the page then says. |
 | Three awakenings end the night. | She gives up exactly at the third, there's never a fourth, and time stops in a night that has ended. | That the report follows. |
 | The graph shows every near awakening. | Whenever she's between halfway and waking, a near awakening at least that high is on record. It's kept unless that same spell goes on to wake her. | Gathering them into a list, and drawing them. |
-| The graph shows what her meter showed, and is at "awake" exactly when she is. | A step's height is 100% exactly when she's awake at that step. Hearing a new step changes no earlier one. | The height while she's asleep, and that the meter and both graphs draw those heights. |
+| The graph shows what her meter showed, and is at "awake" exactly when she is. | A step's height is 100% exactly when she's awake at that step. Hearing a new step changes no earlier one. | The height while she's asleep, that the meter and both graphs draw those heights, and the red bands. |
 
 The proofs cover calls that return, and don't rule out a panic. Walking, the weather, the stars and
 the controls are only tested. No test checks the waveform that the synthesizer makes. Its levels and
@@ -50,7 +50,8 @@ spectrum were measured by hand in Chromium, and nobody has yet judged it by ear.
 - She expects a loudness from each thing at each of a bar's eight steps. She doesn't follow the
   melody, so the lullaby's changes of chord don't startle her.
 - Only the familiar part of a sound masks another. She takes to a hum faster than to a rhythm.
-- After waking she lies listening for four bars, and can't be woken again in that time.
+- After waking she lies listening for four bars, and can't be woken again in that time. The
+  graph fills that stretch in red, up to the last step that she's awake.
 - A near awakening starts at 50% of the way to waking, ends below 40% and is marked at its peak.
 - A rhythm is in the music when it's at least two notches loud, not drowned out and close to what
   she expects. Each one helps her settle. "Music" is the share of their time that the rhythms spent

@@ -1,4 +1,4 @@
-// What a night amounted to: when each voice sang, and how many stars it earned.
+// What a night amounted to: when each voice sang, when she lay awake, and how many stars it earned.
 import ./night { Night }
 import ./sleeper { Entry }
 import ./sounds { Source }
@@ -8,9 +8,17 @@ pub data Passage { key start: Int, end: Int }
 
 // The stretches of the night in which this source was part of the music.
 pub fn passages(diary: [Entry], source: Source) -> List<Passage> {
+  stretches(diary, entry => entry.voices.has(source))
+}
+
+pub fn stretches_awake(diary: [Entry]) -> List<Passage> {
+  stretches(diary, entry => entry.is_awake)
+}
+
+fn stretches(diary: [Entry], is_included: fn(Entry) -> Bool) -> List<Passage> {
   var found = List<Passage>()
   for step, entry in diary {
-    if not entry.voices.has(source) { continue }
+    if not is_included(entry) { continue }
     if found.last()?.end == step {
       found[found.size - 1].end += 1
     } else {

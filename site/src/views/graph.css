@@ -2,6 +2,10 @@
 .graph { position: relative; flex: 1; min-height: var(--graph-height, 4.75rem); margin-block: 0.45rem 1.1rem }
 svg { position: absolute; inset: 0; width: 100%; height: 100% }
 polygon { fill: #f5c77726 }
+
+/* On a phone the mark hides nearly all of a stretch's line, so the stretch is filled in solid. */
+.lying-awake { fill: var(--alarm); fill-opacity: 0.7 }
+
 polyline { fill: none; stroke: var(--candle); stroke-width: 1.5; stroke-linejoin: round; vector-effect: non-scaling-stroke }
 
 .level { position: absolute; inset: auto 0 0; border-top: 1px dashed #41477c }

@@ -1,6 +1,7 @@
-// The night as a graph of Ida's unrest, with a numbered mark for each time she woke or nearly did.
+// The night as a graph of how near Ida was to waking, with a numbered mark for each time she woke
+// or nearly did.
 import ../rules/night { steps_per_night, time_at }
-import ../rules/report { passages, players }
+import ../rules/report { passages, players, stretches_awake }
 import ../rules/sleeper { Entry, Sleeper }
 import ../rules/stirs { Stir, percent_awake, stirring_unrest }
 
@@ -26,6 +27,15 @@ pub view UnrestGraph(ida: Sleeper) {
       aria-label="A graph of how near she came to waking"
     >
       <polygon points="0,100 {@points} {max(0, ida.diary.size - 1)},100"/>
+      // Like the line, a band ends at the last step that she was awake.
+      for stretch in stretches_awake(ida.diary) {
+        <rect
+          class="lying-awake"
+          x={stretch.start}
+          width={stretch.end - 1 - stretch.start}
+          height="100"
+        />
+      }
       <polyline points={@points}/>
     </svg>
     for index, stir in ida.stirs.in_order() key index { <Mark stir={stir} number={index + 1}/> }

@@ -23,6 +23,19 @@ fn steps_at_awake(tab: BrowserTab) -> List<Int> {
   steps(0, heights.size).filter(step => heights[step] == 100)
 }
 
+// Every step that a red band covers, edges included.
+fn steps_in_bands(tab: BrowserTab) -> List<Int> {
+  var covered = List<Int>()
+  for number in 1..=tab.count(css(".lying-awake")) {
+    band = css(".lying-awake:nth-of-type({number})")
+    first = tab.attribute(band, "x")?.to_int() else panic("a band has no place")
+    width = tab.attribute(band, "width")?.to_int() else panic("a band has no width")
+    covered.extend(steps(first, width + 1))
+  }
+
+  covered
+}
+
 fn steps(first: Int, count: Size) -> List<Int> { List.filled_by(count, index => first + index) }
 
 test "the graph climbs with each missing tick, and marks the near awakening until it wakes her" {
@@ -55,11 +68,11 @@ test "the line stays at awake while she lies awake, and comes down when she fall
   wait(12_900ms)
   expect text_of(tab, ".gauge h2") == "Ida is awake"
   expect line(tab)[..8] == [0, 0, 22, 21, 43, 41, 63, 61]
-  expect steps_at_awake(tab) == steps(13, 32)
+  expect steps_at_awake(tab) == steps(13, 32) and steps_in_bands(tab) == steps(13, 32)
 
   wait(300ms)
   expect text_of(tab, ".gauge h2") == "Ida is sound asleep"
-  expect line(tab)[44..] == [100, 0]
+  expect line(tab)[44..] == [100, 0] and steps_in_bands(tab) == steps(13, 32)
   expect tab.attribute(css(".mark"), "data-tip") == "11:08 pm: the missing tick of the clock"
   expect tab.count(css(".mark")) == 1
 }
@@ -70,9 +83,27 @@ test "the morning's line is at awake for each stretch that she lay awake, and en
 
   // She woke at 11:36 pm, 12:05 am and 12:30 am.
   expect steps_at_awake(tab) == steps(59, 32) + steps(105, 32) + [145]
+  expect steps_in_bands(tab) == steps_at_awake(tab)
   expect line(tab).size == 146 and played().size == 146
   expect tab.count(css(".mark.awakening")) == 3
   expect tab.texts(css(".stirs p")).count(row => row.starts_with("Woken by")) == 3
+}
+
+test "on a phone, a stretch awake fills the graph's height, and begins under its mark" {
+  set_time_limit(120s)
+  tab = begin_night()
+  tab.resize(360, 700)
+  tab.click("Clock")
+  wait(300ms)
+  tab.click("Stop")
+  wait(13_200ms)
+
+  band = tab.bounding_box(css(".lying-awake"))
+  mark = tab.bounding_box(css(".mark"))
+  expect band.width >= 10.0 and band.height == tab.bounding_box(css(".graph")).height
+
+  // A step is about a third of a pixel wide here.
+  expect (mark.x + mark.width / 2.0 - band.x).abs() < 0.1
 }
 
 // A night takes seconds to play, so the keys are drawn from a few seeds.
@@ -98,4 +129,5 @@ test "the graph keeps what her meter showed, and is at awake just when she was" 
 
   wait(2s)
   expect tab.count(css(".morning .graph")) == 1 and line(tab) == shown
+  expect steps_in_bands(tab) == steps_at_awake(tab)
 }

@@ -16,6 +16,7 @@ fn check_report(tab: BrowserTab, outcome: Outcome) {
   awakenings = tab.texts(css(".stirs p")).filter(line => line.starts_with("Woken"))
   expect awakenings == outcome.causes.map(cause => "Woken by {cause}")
   expect tab.count(css(".mark.awakening")) == outcome.causes.size
+  expect tab.count(css(".lying-awake")) == outcome.causes.size
   expect tab.texts(css(".stirs .stir-number")) == tab.texts(css(".mark"))
 
   for source in Source.all {
