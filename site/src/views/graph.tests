@@ -1,7 +1,7 @@
 import random
 import test_tabs { BrowserTab, css, wait }
 import ../audio/speaker { Speaker }
-import ../playing { QuietSpeaker, begin_night, meter, neglect, played, text_of }
+import ../playing { QuietSpeaker, begin_night, meter, neglect, played, tend, text_of }
 import ../rules/house { Weather }
 
 with test_tabs, Speaker = QuietSpeaker {}
@@ -87,6 +87,29 @@ test "the morning's line is at awake for each stretch that she lay awake, and en
   expect line(tab).size == 146 and played().size == 146
   expect tab.count(css(".mark.awakening")) == 3
   expect tab.texts(css(".stirs p")).count(row => row.starts_with("Woken by")) == 3
+}
+
+test "a night that ends while she's awake is drawn at awake up to its last step, and no further" {
+  set_time_limit(120s)
+  tab = begin_night()
+  tend(tab, 155)
+
+  // Losing the clock and then gaining the radio wakes her with ten steps still to come.
+  tab.click("Clock")
+  wait(7200ms)
+  tab.set_frame_rate(10)
+  tab.click("Stop")
+  tab.click("Radio")
+  wait(3300ms)
+  for _ in 0..4 { tab.click("Louder") }
+  wait(300ms)
+  tab.click("Louder")
+  neglect(tab)
+
+  expect text_of(tab, ".verdict h2") == "Ida woke once, but slept till morning."
+  expect line(tab).size == 672 and line(tab)[660] == 99
+  expect steps_at_awake(tab) == steps(661, 11) and steps_in_bands(tab) == steps(661, 11)
+  expect tab.count(css(".mark.awakening")) == 1
 }
 
 test "on a phone, a stretch awake fills the graph's height, and begins under its mark" {
