@@ -19,8 +19,13 @@ pub fn Memory.learn(edit self, slot: Slot, heard: Mix) {
     if is_repeat and gap_before > 0 { gap < gap_before } else { gap <= gap_before }
   }
 
+  // She remembers what she heard, so that she knows it when it repeats.
+  claim @last_bar[slot] == heard
+
   claim every other: Slot {
-    other == slot or @expected(other) == (old self).expected(other)
+    other == slot
+      or (@expected(other) == (old self).expected(other)
+        and @last_bar[other] == (old @last_bar)[other])
   }
 
   (expected, last) = (@expectations[slot], @last_bar[slot])
@@ -28,6 +33,13 @@ pub fn Memory.learn(edit self, slot: Slot, heard: Mix) {
     source => adapt(source.kind, expected.level(source), last.level(source), heard.level(source))
   )
   @last_bar[slot] = heard
+}
+
+// This is for claims, which can't call a function that edits.
+pub fn Memory.having_learned(self, slot: Slot, heard: Mix) -> Memory {
+  var later = copy self
+  later.learn(slot, heard)
+  later
 }
 
 // Each hearing closes part of the gap between what she expected and what she heard.

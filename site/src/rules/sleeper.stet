@@ -46,6 +46,7 @@ pub type Sleeper {
   pub readonly diary: List<Entry> = [],
   steps_until_asleep: Size = 0,
 }
+  claim if @steps_until_asleep > 0 { @unrest.total == 0 }
 
 pub fn Sleeper.new(memory: Memory) -> Sleeper { Sleeper { memory } }
 
@@ -63,9 +64,30 @@ pub fn latest_beats(diary: [Entry], count: Size) -> List<Beat> {
   diary[max(0, diary.size - count)..].map(entry => entry.beat)
 }
 
+spec fn Sleeper.latest(self) -> Entry { @diary[@diary.size - 1] }
+
 pub fn Sleeper.hear(edit self, heard: Mix) {
   proved require not @has_given_up()
-  claim @diary.size == old @diary.size + 1 and @diary[@diary.size - 1].beat.heard == heard
+  spec slot = old @diary.size % steps_per_bar
+
+  // The diary gains one entry, with what she heard and what her memory had expected.
+  claim @diary.size == old @diary.size + 1
+  claim @latest().beat == Beat { expected: (old @memory).expected(slot), heard }
+
+  // She learns every step, awake or asleep.
+  claim @memory == (old @memory).having_learned(slot, heard)
+
+  // Asleep, she gains all of this step's startles. Awake, she gains nothing.
+  claim @latest().unrest
+    == if (old self).is_awake() {
+      0
+    } else {
+      max(0, old @unrest.total - relief(old @unrest.total, @latest().voices.size))
+        + Source.all.sum(source => Int(@latest().beat.startle(source)))
+    }
+
+  // The next step starts from that unrest, unless it woke her.
+  claim @unrest.total == if @latest().unrest >= waking_unrest { 0 } else { @latest().unrest }
 
   // The diary says truly whether she's awake, and what it says of earlier steps never changes.
   claim (@mood() == :awake) == @is_awake()
@@ -73,13 +95,10 @@ pub fn Sleeper.hear(edit self, heard: Mix) {
 
   // She wakes exactly when her unrest reaches the limit.
   claim @stirs.awakenings.size
-    == old @stirs.awakenings.size
-      + (if @diary[@diary.size - 1].unrest >= waking_unrest { 1 } else { 0 })
+    == old @stirs.awakenings.size + (if @latest().unrest >= waking_unrest { 1 } else { 0 })
 
   // Hearing just what she expected never disturbs her.
-  claim if heard == (old @memory).expected(old @diary.size % steps_per_bar) {
-    @diary[@diary.size - 1].unrest <= old @unrest.total
-  }
+  claim if heard == (old @memory).expected(slot) { @latest().unrest <= old @unrest.total }
 
   step = @diary.size
   beat = Beat { expected: @memory.expected(step % steps_per_bar), heard }
