@@ -47,6 +47,13 @@ pub fn Beat.startle(self, source: Source) -> Startle {
   // Any change startles her unless it's wholly masked, and nothing else does.
   claim (result == 0) == (heard == expected or max(heard, expected) <= @cover(source))
 
+  // With nothing to cover it, it's a sixteenth of the difference squared, and half that for a hum.
+  claim if @cover(source) == 0 {
+    result == ((heard - expected) * (heard - expected)).ceil_div(
+      if source.kind == :hum { 32 } else { 16 }
+    )
+  }
+
   exposed = max(0, energy(@peak(source)) - energy(@cover(source)))
   noticed = min(energy(@surprise(source).abs()), exposed)
 
@@ -107,6 +114,32 @@ pub proof fn masking_does_no_harm(covered: Beat, bare: Beat, source: Source) {
   require covered.heard.level(source) == bare.heard.level(source)
   require covered.expected.level(source) == bare.expected.level(source)
   claim covered.startle(source) <= bare.startle(source)
+}
+
+// With all else the same, a sound that's further from what she expected never startles her less.
+pub proof fn a_larger_change_is_no_gentler(small: Beat, large: Beat, source: Source) {
+  spec expected = small.expected.level(source)
+
+  require large.expected.level(source) == expected and large.cover(source) == small.cover(source)
+  require expected <= small.heard.level(source) <= large.heard.level(source)
+    or expected >= small.heard.level(source) >= large.heard.level(source)
+
+  claim small.startle(source) <= large.startle(source)
+}
+
+// A change is never hidden unless a sound in its range, which she both expected and heard, is at
+// least as loud. So no sound is hidden by a softer one, by a new one, or by one that has stopped.
+pub proof fn only_a_familiar_sound_masks(beat: Beat, source: Source) {
+  spec loudness = max(beat.heard.level(source), beat.expected.level(source))
+
+  require beat.heard.level(source) != beat.expected.level(source) and beat.startle(source) == 0
+
+  claim any masker: Source {
+    masker != source
+      and masker.range == source.range
+      and beat.heard.level(masker) >= loudness
+      and beat.expected.level(masker) >= loudness
+  }
 }
 
 // However many sounds break a silence at once, she notices every one.
