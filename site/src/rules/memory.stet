@@ -19,6 +19,20 @@ pub fn Memory.learn(edit self, slot: Slot, heard: Mix) {
     if is_repeat and gap_before > 0 { gap < gap_before } else { gap <= gap_before }
   }
 
+  // A repeat closes at least two fifths of the gap, so nine of them close even the widest.
+  claim every source: Source {
+    gap_before = ((old self).expected(slot).level(source) - heard.level(source)).abs()
+    gap = (@expected(slot).level(source) - heard.level(source)).abs()
+    if heard.level(source) == (old @last_bar)[slot].level(source) { 5 * gap <= 3 * gap_before }
+  }
+
+  // She never waits for a crash to come again, or for anything but a hum that she has heard once.
+  claim every source: Source {
+    if source.kind != :hum and (old @last_bar)[slot].level(source) == 0 {
+      @expected(slot).level(source) <= (old self).expected(slot).level(source)
+    }
+  }
+
   // She remembers what she heard, so that she knows it when it repeats.
   claim @last_bar[slot] == heard
 
