@@ -97,6 +97,18 @@ pub fn Sleeper.hear(edit self, heard: Mix) {
   claim @stirs.awakenings.size
     == old @stirs.awakenings.size + (if @latest().unrest >= waking_unrest { 1 } else { 0 })
 
+  // Each cause's share of her unrest follows its own startles, and an awakening names the largest.
+  claim if not (old self).is_awake()
+      and after_reacting(old @unrest, @latest().beat, @latest().voices.size) returns felt {
+    if @latest().unrest < waking_unrest {
+      @unrest == felt
+    } else {
+      named = @stirs.awakenings[@stirs.awakenings.size - 1].cause
+      felt.share_of(named) > 0
+        and every other: Cause { felt.share_of(other) <= felt.share_of(named) }
+    }
+  }
+
   // Hearing just what she expected never disturbs her.
   claim if heard == (old @memory).expected(slot) { @latest().unrest <= old @unrest.total }
 
@@ -122,11 +134,39 @@ fn react(edit unrest: Unrest, beat: Beat, voice_count: Size) {
     == max(0, old unrest.total - relief(old unrest.total, voice_count))
       + Source.all.sum(source => Int(beat.startle(source)))
 
+  // Each startle is put down to its own cause, and nothing else adds to a cause's share.
+  claim every cause: Cause {
+    kept = unrest.share_of(cause) - startle_from(cause, beat)
+    max(0, old unrest.share_of(cause) - relief(old unrest.total, voice_count))
+      <= kept
+      <= old unrest.share_of(cause)
+  }
+
   unrest.ease(relief(unrest.total, voice_count))
-  for source in Source.all {
+  spec eased = unrest
+  for index, source in Source.all {
+    invariant every other: Cause {
+      unrest.share_of(other)
+        == eased.share_of(other)
+          + (if Int(other.source) < index { startle_from(other, beat) } else { 0 })
+    }
+
     cause = Cause { source, change: if beat.surprise(source) > 0 { :sound } else { :silence } }
     unrest.add(cause, beat.startle(source))
   }
+}
+
+// This is for claims, which can't call a function that edits.
+fn after_reacting(take unrest: Unrest, beat: Beat, voice_count: Size) -> Unrest {
+  react(edit unrest, beat, voice_count)
+  unrest
+}
+
+// A sound is to blame only if there was more of it than she expected, and a silence if less.
+spec fn startle_from(cause: Cause, beat: Beat) -> Int {
+  (heard, expected) = (beat.heard.level(cause.source), beat.expected.level(cause.source))
+  is_to_blame = if cause.change == :sound { heard > expected } else { heard < expected }
+  if is_to_blame { beat.startle(cause.source) } else { 0 }
 }
 
 // How much unrest wears off in a step. Each voice of the music lulls her a little more.

@@ -21,13 +21,24 @@ pub type Unrest { jolts: List<Jolt>, pub readonly total: Int }
 
 pub fn Unrest.new() -> Unrest { Unrest { jolts: [], total: 0 } }
 
+// How much of it is this cause's doing. Claims use this, so that a slip in `owed_to` can't change
+// them.
+pub spec fn Unrest.share_of(self, cause: Cause) -> Int {
+  @jolts.sum(jolt => if jolt.cause == cause { jolt.amount } else { 0 })
+}
+
 pub fn Unrest.owed_to(self, cause: Cause) -> Int {
+  claim result == @share_of(cause)
+
   @jolts.sum(jolt => if jolt.cause == cause { jolt.amount } else { 0 })
 }
 
 pub fn Unrest.add(edit self, cause: Cause, amount: Size) {
   claim @total == old @total + amount
-  claim @owed_to(cause) == old @owed_to(cause) + amount
+  claim @share_of(cause) == (old self).share_of(cause) + amount
+  claim every other: Cause {
+    other == cause or @share_of(other) == (old self).share_of(other)
+  }
 
   if amount > 0 { @jolts.push(Jolt { cause, amount }) }
   @total += amount
@@ -36,6 +47,11 @@ pub fn Unrest.add(edit self, cause: Cause, amount: Size) {
 // The oldest jolts wear off first.
 pub fn Unrest.ease(edit self, relief: Size) {
   claim @total == max(0, old @total - relief)
+
+  // No cause is blamed for more than it was, and none is let off more than the relief.
+  claim every cause: Cause {
+    (old self).share_of(cause) - relief <= @share_of(cause) <= (old self).share_of(cause)
+  }
 
   @total = max(0, @total - relief)
   var left: Int = relief
@@ -55,11 +71,11 @@ pub fn Unrest.ease(edit self, relief: Size) {
 pub fn Unrest.main_cause(self) -> Cause? {
   claim (result is none) == (@total == 0)
   claim if result is some(main) {
-    every other: Cause { @owed_to(other) <= @owed_to(main) }
+    every other: Cause { @share_of(other) <= @share_of(main) }
   }
 
   // Nothing that's blameless is ever named.
-  claim if result is some(main) { @owed_to(main) > 0 }
+  claim if result is some(main) { @share_of(main) > 0 }
 
   @jolts.max_by(jolt => @owed_to(jolt.cause))?.cause
 }
