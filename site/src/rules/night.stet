@@ -29,6 +29,7 @@ pub type Night {
   pub readonly last_nudge: Nudge? = none,
 }
   claim @sleeper.diary.size <= steps_per_night
+  claim (@sleeper.diary.size - 1) * step_ms <= @elapsed_ms
 
 pub fn Night.new(weather: Weather, seed: Int) -> Night {
   house = House(weather, seed)
@@ -44,6 +45,8 @@ fn used_to(take evening: House) -> Memory {
 
 pub fn Night.ending(self) -> Ending? {
   claim (result == some(Ending.gave_up)) == (@sleeper.stirs.awakenings.size == 3)
+  claim (result == some(Ending.dawn))
+    == (@sleeper.stirs.awakenings.size < 3 and @sleeper.diary.size == 672)
 
   if @sleeper.has_given_up() { return :gave_up }
   if @sleeper.diary.size == steps_per_night { :dawn } else { none }
@@ -52,6 +55,13 @@ pub fn Night.ending(self) -> Ending? {
 pub fn Night.advance(edit self, ms: Size) {
   // Once the night has ended, nothing more happens in it.
   claim if old @ending() is not none { identical(self, old self) }
+
+  // Until then she hears each step as its time comes, and no sooner. Nothing that she heard
+  // changes.
+  claim if old @ending() is none { @elapsed_ms == old @elapsed_ms + ms }
+  claim if @ending() is none { @sleeper.diary.size == @elapsed_ms / step_ms + 1 }
+  claim @sleeper.diary.size >= old @sleeper.diary.size
+    and @sleeper.diary[..old @sleeper.diary.size] == old @sleeper.diary
 
   if @ending() is not none { return }
   @elapsed_ms += ms

@@ -46,7 +46,29 @@ pub type Sleeper {
   pub readonly diary: List<Entry> = [],
   steps_until_asleep: Size = 0,
 }
+  // Waking clears her unrest.
+  claim 0 <= @unrest.total < waking_unrest
   claim if @steps_until_asleep > 0 { @unrest.total == 0 }
+  // Her awakenings are just the steps at which her unrest reached the limit.
+  claim every stir in @stirs.awakenings { 0 <= stir.step < @diary.size }
+  claim every step in 0..@diary.size {
+    @stirs.awakenings.count(stir => stir.step == step)
+      == if @diary[step].unrest >= waking_unrest { 1 } else { 0 }
+  }
+  // She hears nothing after the third.
+  claim if @stirs.awakenings.size >= 3 { @stirs.awakenings[2].step == @diary.size - 1 }
+  // Each one keeps her awake for four bars, which are 32 steps, and nothing else does.
+  claim every step in 0..@diary.size {
+    @diary[step].is_awake == any stir in @stirs.awakenings { stir.step <= step < stir.step + 32 }
+  }
+  // The countdown runs from the latest, and none comes while she's still awake from another.
+  claim @steps_until_asleep
+    == if @stirs.awakenings.last() is some(stir) { max(0, stir.step + 33 - @diary.size) } else { 0 }
+  claim every later in 0..@stirs.awakenings.size {
+    every earlier in 0..later {
+      @stirs.awakenings[earlier].step + 32 < @stirs.awakenings[later].step
+    }
+  }
 
 pub fn Sleeper.new(memory: Memory) -> Sleeper { Sleeper { memory } }
 
@@ -97,6 +119,8 @@ pub fn Sleeper.hear(edit self, heard: Mix) {
   claim @stirs.awakenings.size
     == old @stirs.awakenings.size + (if @latest().unrest >= waking_unrest { 1 } else { 0 })
 
+  claim @stirs.awakenings[..old @stirs.awakenings.size] == old @stirs.awakenings
+
   // Each cause's share of her unrest follows its own startles, and an awakening names the largest.
   claim if not (old self).is_awake()
       and after_reacting(old @unrest, @latest().beat, @latest().voices.size) returns felt {
@@ -126,7 +150,7 @@ pub fn Sleeper.hear(edit self, heard: Mix) {
     @steps_until_asleep = steps_awake
   }
 
-  @diary.push(Entry { beat, unrest, is_awake: @is_awake(), voices })
+  @diary.push(Entry { beat, unrest, is_awake: @steps_until_asleep > 0, voices })
 }
 
 fn react(edit unrest: Unrest, beat: Beat, voice_count: Size) {
