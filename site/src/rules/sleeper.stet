@@ -16,7 +16,7 @@ const voice_leeway = 10
 
 // How one step went. `voices` are the sources that were part of the music.
 pub data Entry { beat: Beat, unrest: Int, is_awake: Bool, voices: List<Source> }
-  where is_awake or unrest < waking_unrest
+  where unrest >= 0 and (is_awake or unrest < waking_unrest)
 
 pub table Mood | label: Str {
   deep         | "sound asleep"
@@ -26,6 +26,8 @@ pub table Mood | label: Str {
 }
 
 pub fn Entry.mood(self) -> Mood {
+  claim (result == :awake) == @is_awake
+
   if @is_awake { return :awake }
   if @unrest >= stirring_unrest { return :stirring }
   if @unrest >= stirring_unrest / 2 { :restless } else { :deep }
@@ -35,6 +37,14 @@ pub fn Entry.mood(self) -> Mood {
 // alone can't say, since waking clears it.
 pub fn Entry.wakefulness(self) -> Int {
   claim (result == 100) == (@mood() == :awake)
+
+  // While she's asleep it's her unrest, as a share of the 1,000 that wakes her, rounded down.
+  claim if not @is_awake {
+    0 <= result < 100 and 10 * result <= @unrest < 10 * (result + 1)
+  }
+
+  // Her mood is "almost awake" just when the graph is at or above the line that says so.
+  claim (@mood() == :stirring) == (50 <= result < 100)
 
   if @is_awake { 100 } else { percent_awake(@unrest) }
 }
@@ -78,7 +88,12 @@ pub fn Sleeper.has_given_up(self) -> Bool { @stirs.awakenings.size == max_awaken
 
 pub fn Sleeper.mood(self) -> Mood { @diary.last()?.mood() else :deep }
 
-pub fn Sleeper.wakefulness(self) -> Int { @diary.last()?.wakefulness() else 0 }
+pub fn Sleeper.wakefulness(self) -> Int {
+  // Her meter shows the graph's latest height.
+  claim result == if @diary.is_empty() { 0 } else { @latest().wakefulness() }
+
+  @diary.last()?.wakefulness() else 0
+}
 
 pub fn Sleeper.voices(self) -> List<Source> { @diary.last()?.voices else [] }
 
