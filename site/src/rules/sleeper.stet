@@ -79,6 +79,31 @@ pub type Sleeper {
       @stirs.awakenings[earlier].step + 32 < @stirs.awakenings[later].step
     }
   }
+  // Each mark on the graph is at a step that happened, and has the unrest that she had then.
+  claim every stir in @stirs.all() {
+    0 <= stir.step < @diary.size and @diary[stir.step].unrest == stir.unrest
+  }
+  // Each step at which she was half awake or more belongs to a spell that has a mark.
+  claim every step in 0..@diary.size {
+    if @diary[step].unrest >= 500 { is_marked(step, @stirs, @diary) }
+  }
+  // She hasn't settled since the stir that's still going.
+  claim if @stirs.current is some(stir) { is_unsettled(stir.step, @diary.size - 1, @diary) }
+
+spec fn is_marked(step: Int, stirs: Stirs, diary: [Entry]) -> Bool {
+  any stir in stirs.all() { stands_for(stir, step, diary) }
+}
+
+// A stir stands for a step if it's at least as high, and she never settled between the two.
+spec fn stands_for(stir: Stir, step: Int, diary: [Entry]) -> Bool {
+  0 <= step < diary.size
+    and stir.unrest >= diary[step].unrest
+    and is_unsettled(min(step, stir.step), max(step, stir.step), diary)
+}
+
+spec fn is_unsettled(first: Int, last: Int, diary: [Entry]) -> Bool {
+  0 <= first and last < diary.size and every step in first..=last { diary[step].unrest >= 400 }
+}
 
 pub fn Sleeper.new(memory: Memory) -> Sleeper { Sleeper { memory } }
 
@@ -166,6 +191,50 @@ pub fn Sleeper.hear(edit self, heard: Mix) {
   }
 
   @diary.push(Entry { beat, unrest, is_awake: @steps_until_asleep > 0, voices })
+  proof marks_are_kept(old @stirs, old @diary, @stirs, @diary)
+}
+
+// A stir leaves the record only when the same spell climbs higher, and then that one stands for it.
+proof fn marks_are_kept(stirs: Stirs, diary: [Entry], later_stirs: Stirs, later_diary: [Entry]) {
+  spec now = diary.size
+
+  require later_diary.size == now + 1 and later_diary[..now] == diary
+  require later_stirs.follows(stirs, now, later_diary[now].unrest)
+  require if stirs.current is some(stir) {
+    is_unsettled(stir.step, now - 1, diary) and stir.step < now
+  }
+
+  require every step in 0..now {
+    if diary[step].unrest >= 500 { is_marked(step, stirs, diary) }
+  }
+
+  claim every step in 0..=now {
+    if later_diary[step].unrest >= 500 { is_marked(step, later_stirs, later_diary) }
+  }
+
+  prove every step in 0..now {
+    every stir in stirs.all() {
+      if stands_for(stir, step, diary) { is_marked(step, later_stirs, later_diary) }
+    }
+  } by {
+    prove stands_for(stir, step, later_diary)
+    if not later_stirs.all().has(stir) {
+      prove stirs.current == stir
+      prove every higher in later_stirs.all() {
+        if higher.step == now and higher.unrest >= stir.unrest {
+          stands_for(higher, step, later_diary)
+        }
+      }
+    }
+  }
+
+  prove every stir in later_stirs.all() {
+    if later_diary[now].unrest >= 500
+        and stir.unrest >= later_diary[now].unrest
+        and (stir.step == now or stirs.current == stir) {
+      stands_for(stir, now, later_diary)
+    }
+  }
 }
 
 fn react(edit unrest: Unrest, beat: Beat, voice_count: Size) {

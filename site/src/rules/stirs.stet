@@ -23,6 +23,8 @@ pub type Stirs {
   pub readonly current: Stir?,
 }
   claim @awakenings.size <= max_awakenings
+  claim every stir in @awakenings { stir.unrest >= waking_unrest }
+  claim every stir in @past_near_awakenings { stirring_unrest <= stir.unrest < waking_unrest }
   claim if @current is some(stir) { stirring_unrest <= stir.unrest < waking_unrest }
 
 pub fn Stirs.new() -> Stirs {
@@ -52,6 +54,8 @@ pub fn Stirs.note(edit self, step: Int, unrest: Unrest) {
 
   claim every stir in old @past_near_awakenings { @past_near_awakenings.has(stir) }
 
+  claim @follows(old self, step, unrest.total)
+
   if unrest.total < settled_unrest {
     if @current.take() is some(worst) { @past_near_awakenings.push(worst) }
     return
@@ -67,11 +71,33 @@ pub fn Stirs.note(edit self, step: Int, unrest: Unrest) {
   }
 }
 
+pub spec fn Stirs.all(self) -> [Stir] {
+  @past_near_awakenings + @awakenings + if @current is some(stir) { [stir] } else { [] }
+}
+
+// No stir has been lost unless this step is a higher peak of the same spell, and if she's half
+// awake or more, then this step is a peak or the spell has had a higher one.
+pub spec fn Stirs.follows(self, earlier: Stirs, step: Int, unrest: Int) -> Bool {
+  has_new_peak = any stir in @all() { stir.step == step and stir.unrest == unrest }
+  (every stir in earlier.all() {
+    @all().has(stir)
+      or (earlier.current == stir and has_new_peak and unrest >= stir.unrest and unrest >= 400)
+  })
+    and (unrest < 500
+      or has_new_peak
+      or (earlier.current is some(stir) and @all().has(stir) and stir.unrest >= unrest))
+}
+
 pub fn Stirs.near_awakenings(self) -> List<Stir> {
+  claim is_permutation(result, @all().filter(stir => stir.unrest < waking_unrest))
+
   if @current is some(stir) { @past_near_awakenings + [stir] } else { @past_near_awakenings }
 }
 
 // Every awakening and near awakening, in the order that they happened.
 pub fn Stirs.in_order(self) -> List<Stir> {
+  claim is_permutation(result, @all())
+  claim every index in 1..result.size { result[index - 1].step <= result[index].step }
+
   (@near_awakenings() + @awakenings).sorted_by(stir => stir.step)
 }
