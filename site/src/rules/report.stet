@@ -8,16 +8,37 @@ pub data Passage { key start: Int, end: Int }
 
 // The stretches of the night in which this source was part of the music.
 pub fn passages(diary: [Entry], source: Source) -> List<Passage> {
+  claim every step: Int {
+    covers(result, step) == (0 <= step < diary.size and diary[step].voices.has(source))
+  }
+
   stretches(diary, entry => entry.voices.has(source))
 }
 
 pub fn stretches_awake(diary: [Entry]) -> List<Passage> {
+  claim every step: Int {
+    covers(result, step) == (0 <= step < diary.size and diary[step].is_awake)
+  }
+
   stretches(diary, entry => entry.is_awake)
 }
 
+spec fn covers(found: [Passage], step: Int) -> Bool {
+  any passage in found { passage.start <= step < passage.end }
+}
+
 fn stretches(diary: [Entry], is_included: fn(Entry) -> Bool) -> List<Passage> {
+  claim every step: Int {
+    covers(result, step) == (0 <= step < diary.size and is_included(diary[step]))
+  }
+
   var found = List<Passage>()
   for step, entry in diary {
+    invariant every passage in found { passage.start < passage.end }
+    invariant every other: Int {
+      covers(found, other) == (0 <= other < step and is_included(diary[other]))
+    }
+
     if not is_included(entry) { continue }
     if found.last()?.end == step {
       found[found.size - 1].end += 1
@@ -31,16 +52,31 @@ fn stretches(diary: [Entry], is_included: fn(Entry) -> Bool) -> List<Passage> {
 
 // The rhythms that have sounded at all.
 pub fn players(diary: [Entry]) -> List<Source> {
+  claim every source: Source {
+    result.has(source)
+      == (source.kind == :rhythm and diary.any(entry => entry.beat.heard.level(source) > 0))
+  }
+
   Source.all.filter(source => source.kind == :rhythm and steps_since_entrance(diary, source) > 0)
 }
 
 fn steps_since_entrance(diary: [Entry], source: Source) -> Int {
+  claim 0 <= result <= diary.size
+  claim every entry in diary[..diary.size - result] { entry.beat.heard.level(source) == 0 }
+  claim result == 0 or diary[diary.size - result].beat.heard.level(source) > 0
+
   diary.size - (diary.find_where(entry => entry.beat.heard.level(source) > 0) else diary.size)
 }
 
 // How much of their time the rhythms spent in the music. Each counts from its first sound, so
 // silencing one doesn't help.
 pub fn music_percent(diary: [Entry]) -> Int {
+  spec sung = diary.sum(entry => entry.voices.size)
+  spec time = players(diary).sum(source => steps_since_entrance(diary, source))
+
+  // It's rounded down, so it never shows a share that wasn't reached.
+  claim if time == 0 { result == 0 } else { result * time <= 100 * sung < (result + 1) * time }
+
   possible = players(diary).sum(source => steps_since_entrance(diary, source))
   if possible == 0 { 0 } else { 100 * diary.sum(entry => entry.voices.size) / possible }
 }
@@ -54,6 +90,15 @@ pub table Star | label: Str {
 }
 
 pub fn stars(night: Night) -> List<Star> {
+  spec diary = night.sleeper.diary
+  spec is_morning = diary.size == 672 and night.sleeper.stirs.awakenings.size < 3
+
+  // Each star is earned once, and just when its label says.
+  claim every star: Star { result.count(other => other == star) <= 1 }
+  claim result.has(:dawn) == is_morning
+  claim result.has(:unbroken) == (is_morning and diary.all(entry => not entry.is_awake))
+  claim result.has(:musical) == (is_morning and music_percent(diary) >= 75)
+
   if night.ending() != :dawn { return [] }
   var earned: List<Star> = [:dawn]
   if night.sleeper.stirs.awakenings.is_empty() { earned.push(:unbroken) }

@@ -29,3 +29,11 @@ test "the stars follow how the night went" {
   expect stars(follow_advice(:frost, 1, 3000)) == [:dawn]
   expect stars(follow_advice(:frost, 0, 6000)) == []
 }
+
+test "the music star is earned at exactly 75%, as its label says, and not at 74%" {
+  (seed, dither_ms, percent, is_earned) = each((0, 3200, 75, true), (1, 3000, 74, false))
+  night = follow_advice(:frost, seed, dither_ms)
+  expect night.ending() == :dawn and music_percent(night.sleeper.diary) == percent
+  expect stars(night).has(:musical) == is_earned
+  expect Star.musical.label == "Make a whole night 75% music"
+}
