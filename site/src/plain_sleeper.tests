@@ -8,7 +8,12 @@ pub data Outcome {
   is_awake: List<Bool> = [],
   causes: List<Text> = [],
   voices: List<List<Source>> = [],
+  peaks: List<Peak> = [],
+  music_percent: Int = 0,
 }
+
+// The first step at the top of a spell that got at least halfway to waking her.
+pub data Peak { step: Int, unrest: Int, cause: Text }
 
 type Sound { heard: Int, expected: Int }
 
@@ -17,6 +22,7 @@ pub fn sleep_through(played: [List<Note>]) -> Outcome {
 
   // `blame` has one item for each unit of unrest, oldest first.
   var outcome = Outcome {}, blame = Deque<Text>(), woke_at = -99
+  var spell = List<Peak>()
   for step, sounds in steps {
     voices = Source.all.filter(source => sings(steps[max(0, step - 7)..step + 1], source))
     if step > woke_at + 32 {
@@ -28,6 +34,12 @@ pub fn sleep_through(played: [List<Note>]) -> Outcome {
 
     outcome.unrest.push(blame.size)
     outcome.voices.push(voices)
+    if blame.size >= 500 { spell.push(Peak { step, unrest: blame.size, cause: commonest(blame) }) }
+    if blame.size < 400 or step == steps.size - 1 {
+      if spell.max_by(peak => peak.unrest) is some(top) { outcome.peaks.push(top) }
+      spell.clear()
+    }
+
     if blame.size >= 1000 {
       outcome.causes.push(commonest(replace(edit blame, Deque<Text>())))
       woke_at = step
@@ -37,7 +49,22 @@ pub fn sleep_through(played: [List<Note>]) -> Outcome {
     outcome.is_awake.push(step <= woke_at + 31)
   }
 
+  outcome.music_percent = 100 * outcome.voices.sum(voices => voices.size) / rhythm_steps(played)
   outcome
+}
+
+// At each step, every rhythm that has been heard so far could have been in the music.
+fn rhythm_steps(played: [List<Note>]) -> Int {
+  var started = Set<Source>(), total = 0
+  for notes in played {
+    for note in notes {
+      if note.source.kind == :rhythm { _ = started.add(note.source) }
+    }
+
+    total += started.size
+  }
+
+  total
 }
 
 fn with_expectations(played: [List<Note>]) -> List<List<Sound>> {

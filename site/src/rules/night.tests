@@ -1,3 +1,7 @@
+import ../plain_sleeper { Peak, sleep_through }
+import ./good_ghost { follow_advice }
+import ./report { music_percent }
+import ./tune { notes_for }
 import ./unrest { Cause, Change }
 
 expect [0, 95, 96, 200, 672].map(step => time_at(step))
@@ -91,4 +95,20 @@ test "a fan that's eased up lets her sleep through a radiator that would have wo
   }
 
   expect night.sleeper.stirs.awakenings.size == awakenings
+}
+
+// These are quicker than the page's nights, and a brisk player gets through a whole gale.
+test "in any weather and at any pace, her night follows from its notes" {
+  set_time_limit(120s)
+  ida = follow_advice(each(Weather.all), each(0..3), each(400, 3000)).sleeper
+  outcome =
+    sleep_through(List.filled_by(ida.diary.size, step => notes_for(ida.diary[step].beat, step)))
+
+  expect ida.diary.map(entry => entry.unrest) == outcome.unrest
+  expect ida.diary.map(entry => entry.is_awake) == outcome.is_awake
+  expect ida.diary.map(entry => entry.voices) == outcome.voices
+  expect music_percent(ida.diary) == outcome.music_percent
+  expect ida.stirs.in_order()
+      .map(stir => Peak { step: stir.step, unrest: stir.unrest, cause: stir.cause.describe() })
+    == outcome.peaks
 }

@@ -1,7 +1,9 @@
+import random
 import test_tabs { BrowserTab, css, wait }
 import ../audio/speaker { Speaker }
 import ../plain_sleeper { Outcome, sleep_through }
 import ../playing { QuietSpeaker, begin_night, neglect, played, tend, text_of }
+import ../rules/house { Weather }
 import ../rules/sounds { Source }
 
 with test_tabs, Speaker = QuietSpeaker {}
@@ -22,6 +24,41 @@ fn check_report(tab: BrowserTab, outcome: Outcome) {
   for source in Source.all {
     expect steps_in_lane(tab, source) == outcome.voices.count(voices => voices.has(source))
   }
+
+  check_peaks(tab, outcome)
+  check_verdict(tab, outcome)
+}
+
+// Each awakening and near awakening has a row in the list, and a mark on the graph.
+fn check_peaks(tab: BrowserTab, outcome: Outcome) {
+  expect tab.texts(css(".stirs p")) == outcome.peaks.map(
+    peak => "{if peak.unrest >= 1000 { "Woken" } else { "Almost woken" }} by {peak.cause}"
+  )
+  expect tab.texts(css(".stirs small"))
+    == outcome.peaks.map(peak => "{time_at(peak.step)}, {min(100, peak.unrest / 10)}% awake")
+  expect tab.count(css(".mark")) == outcome.peaks.size
+
+  for index, peak in outcome.peaks {
+    mark = css(".mark", text: "{index + 1}")
+    expect tab.attribute(mark, "data-tip") == "{time_at(peak.step)}: {peak.cause}"
+    expect tab.attribute(mark, "class")?.contains("awakening") == (peak.unrest >= 1000)
+  }
+}
+
+fn check_verdict(tab: BrowserTab, outcome: Outcome) {
+  woken = outcome.causes.size
+  expect text_of(tab, "dd") == "{woken} | {outcome.peaks.size - woken} | {outcome.music_percent}%"
+
+  // The night ends at six, or else at the very step of the third awakening.
+  last_step = if woken == 3 { outcome.peaks[outcome.peaks.size - 1].step } else { 671 }
+  expect woken <= 3 and outcome.unrest.size == last_step + 1
+  expect text_of(tab, ".verdict h2").starts_with("Ida gave up") == (woken == 3)
+
+  var labels = List<Text>()
+  if woken < 3 { labels.push("Reach the morning") }
+  if woken == 0 { labels.push("Never wake her") }
+  if woken < 3 and outcome.music_percent >= 75 { labels.push("Make a whole night 75% music") }
+  expect tab.texts(css(".stars .earned")) == labels
 }
 
 fn steps_in_lane(tab: BrowserTab, source: Source) -> Int {
@@ -76,6 +113,37 @@ test "a night that's tended as the page advises ends in music, and its report fo
 
   tab.reload()
   expect tab.count(css("[aria-label='A still night'] .earned")) == 3
+}
+
+test "in frost or a gale, the report on a tended night follows from the notes that were played" {
+  set_time_limit(120s)
+
+  // One click on each pulse is enough for the frost, but too slow for the gale.
+  (weather, rhythms, awakenings, peaks) = each((Weather.frost, 7, 0, 2), (Weather.gale, 8, 3, 3))
+  tab = begin_night(weather)
+  tend(tab, 172)
+
+  outcome = sleep_through(played())
+  check_report(tab, outcome)
+
+  // Every noise got its turn, and there was something to compare.
+  expect tab.count(css(".lane")) == rhythms
+  expect outcome.causes.size == awakenings and outcome.peaks.size == peaks
+}
+
+// A night takes seconds to play, so the keys are drawn from a few seeds.
+test "in any weather, the report on a night of random keys follows from the notes that were played" {
+  set_time_limit(120s)
+  weather = each(Weather.all)
+  var rng = random.new(each(0..2) * Weather.all.size + Int(weather))
+  tab = begin_night(weather)
+  tab.set_frame_rate(5)
+  while tab.count(css(".verdict")) == 0 {
+    tab.press(try rng.choice(["n", "h", "left", "right", "down", "up", "up", "space", "x"]))
+    wait(600ms)
+  }
+
+  check_report(tab, sleep_through(played()))
 }
 
 test "listening plays the same night again, and then stops" {
