@@ -15,6 +15,9 @@ import ./views/top_bar { TopBar }
 
 with Speaker = BrowserSpeaker {}
 
+// Nothing reaches the speaker but the steps of her diary.
+claim never uses Speaker.play except [game.sound]
+
 // On a phone, the button that changes the screen is far down the page.
 task start_each_screen_at_its_top {
   restart on game.phase

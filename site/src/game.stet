@@ -35,6 +35,10 @@ pub fn choose(weather: Weather) {
 }
 
 pub fn begin() {
+  // A browser starts or resumes sound only for a click or a key, so each one that leads to sound
+  // asks.
+  claim Speaker.switch_on called
+
   replay.stop()
   Speaker.switch_on()
   @tonight = Night(@tonight.house.weather, Random.below(1_000_000))
@@ -50,6 +54,8 @@ pub fn pause() {
 }
 
 pub fn resume() {
+  claim Speaker.switch_on called
+
   Speaker.switch_on()
   if @phase == :paused { @phase = :playing }
 }
@@ -81,6 +87,8 @@ task pass_time {
 }
 
 pub fn listen_from(step: Int) {
+  claim Speaker.switch_on called
+
   Speaker.switch_on()
   replay(step.clamp(0, @tonight.step()))
 }
@@ -107,6 +115,11 @@ action replay(first_step: Int) {
 
 // The player is played the sleeper's own record of the step, so the two can't disagree.
 fn sound(step: Size, now_ms: Int) {
+  claim Speaker.play.calls.size == if old @is_muted { 0 } else { 1 }
+  claim before Speaker.play(notes, _) {
+    notes == notes_for((old @tonight).sleeper.diary[step].beat, step)
+  }
+
   if @is_muted { return }
   Speaker.play(notes_for(@tonight.sleeper.diary[step].beat, step), now_ms - step * step_ms)
 }

@@ -1,5 +1,5 @@
-import test_tabs { wait }
-import ./playing { QuietSpeaker, begin_night, meter, played }
+import test_tabs { open_tab, wait }
+import ./playing { QuietSpeaker, begin_night, meter, neglect, played }
 
 with test_tabs, Speaker = QuietSpeaker {}
 
@@ -16,6 +16,33 @@ test "the player hears the clock on every other step, until the page is muted" {
 
   // Each step is played in the frame that it falls in, and the frames here are 50 ms apart.
   expect Speaker.play.calls.all(call => 0 <= call.args.late_ms <= 50)
+}
+
+test "each click that leads to sound switches the speaker on" {
+  tab = open_tab("/")
+  tab.click("Put out the light")
+  expect Speaker.switch_on.calls.size == 1
+  tab.click("Pause")
+  tab.click("Carry on")
+  expect Speaker.switch_on.calls.size == 2
+
+  neglect(tab)
+  for index, button in ["Listen to the night", "Hear it: 11:36 pm", "Play this night again"] {
+    tab.click(button)
+    expect Speaker.switch_on.calls.size == 3 + index
+  }
+}
+
+test "she hears a muted night all the same" {
+  mutes = each(false, true)
+  tab = begin_night()
+  if mutes { tab.click("Mute") }
+  tab.click("Clock")
+  wait(300ms)
+  tab.click("Stop")
+  wait(900ms)
+  expect meter(tab, "How near she is to waking") == 43
+  expect played().size == if mutes { 1 } else { 5 }
 }
 
 test "a pause is no silence to her, since the night stands still" {

@@ -34,7 +34,10 @@ pub fn sleep_through(played: [List<Note>]) -> Outcome {
 
     outcome.unrest.push(blame.size)
     outcome.voices.push(voices)
-    if blame.size >= 500 { spell.push(Peak { step, unrest: blame.size, cause: commonest(blame) }) }
+    if blame.size >= 500 {
+      spell.push(Peak { step, unrest: blame.size, cause: commonest(blame) })
+    }
+
     if blame.size < 400 or step == steps.size - 1 {
       if spell.max_by(peak => peak.unrest) is some(top) { outcome.peaks.push(top) }
       spell.clear()

@@ -36,12 +36,14 @@ action resume_audio() {
 }
 
 fn schedule(notes: [Note], late_ms: Int) {
+  claim before Synth.play_step(_, played, _) { played == notes }
+
   (context, synth) = @audio else return
 
   // A suspended context would save the notes up, and play them all at once later.
   if context.state != :running { return }
   start = context.current_time + F64(max(0, lead_ms - late_ms)) / 1000.0
-  for note in notes { synth.play(note, start) }
+  synth.play_step(notes, start)
 }
 
 pub BrowserSpeaker is Speaker {

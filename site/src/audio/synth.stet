@@ -50,7 +50,15 @@ fn noise_buffer(context: BaseAudioContext, fade: F64 = 0.0) -> AudioBuffer {
 }
 
 // `start` is a time on the context's clock.
-pub fn Synth.play(self, note: Note, start: F64) {
+pub fn Synth.play_step(self, notes: [Note], start: F64) {
+  // Each note is played once, unchanged, and nothing else is.
+  claim Synth.play.calls.size == notes.size
+  claim every note in notes { Synth.play(note: note) called }
+
+  for note in notes { @play(note, start) }
+}
+
+fn Synth.play(self, note: Note, start: F64) {
   volume = GainNode(@context, gain: F64(note.loudness) / 100.0)
   position = StereoPannerNode(@context, pan: 1.4 * (spot_of(note.source).x / width - 0.5))
   volume.connect(position)
