@@ -73,7 +73,7 @@ fn Synth.play_tone(self, note: Note, start: F64, output: AudioNode) {
   for (multiple, gain) in [(1.0, tone.gain), (tone.overtone, tone.gain * tone.overtone_gain)] {
     frequency = note.frequency() * multiple
     wave = OscillatorNode(@context)
-    wave.frequency.set_value_at_time(frequency * tone.bend, start)
+    wave.frequency.set_value_at_time(note.bent_frequency(tone.bend) * multiple, start)
     wave.frequency.exponential_ramp_to_value_at_time(frequency, start + 0.04)
 
     (envelope, end) = @envelope(note, start, gain, tone.attack, ring / multiple.sqrt())

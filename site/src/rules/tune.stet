@@ -86,7 +86,16 @@ table rung_of(source: Source, slot: Slot) -> Int {
   _                          | _                => 0
 }
 
-pub fn Note.frequency(self) -> F64 { 440.0 * (F64(@pitch - 69) / 12.0).exp2() }
+pub fn Note.frequency(self) -> F64 { hertz(@pitch) }
+
+// Where a tone starts, if it slides into tune from `bend` times its frequency. That's never past
+// the C where two ranges meet, or a short thump would sound as if it were in the range above.
+pub fn Note.bent_frequency(self, bend: F64) -> F64 {
+  bottom = lowest_pitch(@source.range) - 2
+  (@frequency() * bend).clamp(hertz(bottom), hertz(bottom + 24))
+}
+
+fn hertz(pitch: Int) -> F64 { 440.0 * (F64(pitch - 69) / 12.0).exp2() }
 
 // A note that she expected rings sweetly and one that she didn't is rough, so the player can hear
 // what surprises her. This runs from 0 to 1.

@@ -20,3 +20,13 @@ test "every note is in D major, and in its source's pitch range" {
     }
   }
 }
+
+test "a tone slides into tune from within its own range" {
+  (source, pitch, bend, start) = each(
+    (Source.pipe, 45, 1.4, "154.0"),
+    (Source.pipe, 59, 1.4, "261.6"),
+    (Source.tap, 93, 0.75, "1320.0"),
+    (Source.tap, 86, 0.75, "1046.5"),
+  )
+  expect Note { source, pitch, loudness: 40, familiar: 0 }.bent_frequency(bend).to_fixed(1) == start
+}

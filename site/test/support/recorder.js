@@ -88,5 +88,49 @@ function install(seconds) {
       const largest = channel => channel.reduce((most, x) => Math.max(most, Math.abs(x)), 0)
       return Math.max(...samples(fromMs, toMs).map(largest))
     },
+
+    // The energy between each of these frequencies and the next, in the 1.4 s from `fromMs`.
+    energies(fromMs, edges) {
+      const size = 2 ** 16
+      const totals = edges.slice(1).map(() => 0)
+      for (const channel of samples(fromMs, fromMs + 1400)) {
+        const real = Float64Array.from(channel.subarray(0, size))
+        const imaginary = new Float64Array(size)
+        transform(real, imaginary)
+        for (let bin = 0; bin < size / 2; bin++) {
+          const band = edges.findLastIndex(edge => edge <= bin * rate / size)
+          totals[band] += 2 * (real[bin] ** 2 + imaginary[bin] ** 2) / (size * rate)
+        }
+      }
+
+      return totals
+    },
+  }
+}
+
+// A fast Fourier transform, in place. The size has to be a power of two.
+function transform(real, imaginary) {
+  const size = real.length
+  for (let index = 1, mirror = 0; index < size; index++) {
+    let bit = size >> 1
+    for (; mirror & bit; bit >>= 1) mirror ^= bit
+    mirror ^= bit
+    if (index >= mirror) continue
+    for (const part of [real, imaginary]) [part[index], part[mirror]] = [part[mirror], part[index]]
+  }
+
+  for (let half = 1; half < size; half *= 2) {
+    for (let offset = 0; offset < half; offset++) {
+      const cos = Math.cos(Math.PI * offset / half), sin = -Math.sin(Math.PI * offset / half)
+      for (let even = offset; even < size; even += 2 * half) {
+        const odd = even + half
+        const x = real[odd] * cos - imaginary[odd] * sin
+        const y = real[odd] * sin + imaginary[odd] * cos
+        real[odd] = real[even] - x
+        imaginary[odd] = imaginary[even] - y
+        real[even] += x
+        imaginary[even] += y
+      }
+    }
   }
 }
