@@ -35,3 +35,15 @@ test "of two familiar sounds in one range, only a softer one is shown as masked"
   impressions = chord.map(((source, _)) => beat(chord, chord).impression(source))
   expect impressions == [:familiar, :familiar, :masked]
 }
+
+test "the radio covers just the high sounds, the fan the middle ones and the furnace the low ones" {
+  covered = [Source.radio, :fan, :furnace].map(
+    hum => Source.all.filter(
+      source => source != hum and beat([(hum, 50)], [(hum, 50), (source, 40)]).startle(source) == 0
+    )
+  )
+
+  expect covered[0] == [:clock, :tap, :chime, :vase]
+  expect covered[1] == [:radiator, :shutter, :rocker, :pan, :floor]
+  expect covered[2] == [:fridge, :pipe, :door]
+}

@@ -14,6 +14,12 @@ pub fn notes_for(beat: Beat, step: Size) -> List<Note> {
       == (if beat.heard.level(source) > 0 { 1 } else { 0 })
   }
 
+  // Each note says how much of it she expected, and is pitched in the range where it masks.
+  claim every note in result {
+    note.familiar == min(note.loudness, beat.expected.level(note.source))
+      and is_in_range(note.pitch, note.source.range)
+  }
+
   var notes = List<Note>()
   for index, source in Source.all {
     invariant every other: Source {
@@ -32,6 +38,15 @@ pub fn notes_for(beat: Beat, step: Size) -> List<Note> {
   }
 
   notes
+}
+
+// The ranges meet at middle C, and at the C two octaves above it.
+spec fn is_in_range(pitch: Int, range: PitchRange) -> Bool {
+  match range {
+    :low => 36 <= pitch < 60
+    :middle => 60 <= pitch < 84
+    :high => 84 <= pitch < 108
+  }
 }
 
 // The lullaby has a chord for each bar: D, F♯m, Bm, G, D, Em, G, A. Each is given as its root,
