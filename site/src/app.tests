@@ -1,5 +1,6 @@
-import test_tabs { css, open_tab, wait }
-import ./playing { QuietSpeaker, begin_night, meter, tend, text_of }
+import test_tabs { becomes_true, css, open_tab, wait }
+import ./plain_sleeper { sleep_through }
+import ./playing { QuietSpeaker, begin_night, meter, played, tend, text_of }
 
 with test_tabs, Speaker = QuietSpeaker {}
 
@@ -60,6 +61,23 @@ test "stopping the clock wakes her, and the page says why" {
   expect text_of(tab, ".gauge h2, .reason")
     == "Ida is awake | Woken by the missing tick of the clock."
   expect tab.count(css(".eyes .open")) == 1 and tab.count(css(".bed.awake")) == 1
+}
+
+test "each awakening is counted, and announced with its own cause" {
+  tab = begin_night()
+  tab.click("Clock")
+  wait(300ms)
+  tab.click("Stop")
+  tab.set_frame_rate(5)
+  var announced = List<Text>()
+  for count in 1..=3 {
+    expect tab.attribute(css(".eyes"), "aria-label") == "{count - 1} of 3 awakenings"
+    expect becomes_true(1m, () => tab.count(css(".eyes .open")) == count)
+    announced.push(text_of(tab, ".reason"))
+  }
+
+  expect announced == sleep_through(played()).causes.map(cause => "Woken by {cause}.")
+  expect announced[0] != announced[1]
 }
 
 test "hurrying gets there sooner, and the fan can't go past either end of its dial" {

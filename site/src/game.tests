@@ -59,6 +59,16 @@ test "a pause is no silence to her, since the night stands still" {
   expect meter(tab, "Loudness") == 6 and meter(tab, "How near she is to waking") == 0
 }
 
+test "when frames stall, the night slows down, so that its steps never sound all at once" {
+  tab = begin_night()
+  tab.set_frame_rate(1)
+
+  // This ends on the twelfth frame. Each counts as a quarter of a second, so ten more steps sound.
+  wait(11_850ms)
+  expect played().size == 11
+  expect Speaker.play.calls.all(call => 0 <= call.args.late_ms <= 250)
+}
+
 test "leaving the tab pauses the night" {
   tab = begin_night()
   tab.hide()

@@ -84,6 +84,11 @@ for (const take of takes) {
   // It sounds as if it's in the range where it masks.
   check(percent(take.range) >= 50, take, `only ${percent(take.range)}% of it is ${take.range}`)
 
+  // A new hum is a wash of noise over its range, and not one pure note.
+  if (take.kind === "hum" && take.label.includes("sudden")) {
+    check(percent("inTune") < 50, take, `${percent("inTune")}% of it is one note`)
+  }
+
   // A rhythm that she knows is a note of the lullaby, and the player can hear which ones she knows.
   if (take.kind === "rhythm" && take.label.includes("familiar")) {
     const sudden = takes.find(other => other.label === take.label.replace("familiar", "sudden"))

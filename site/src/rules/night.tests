@@ -52,7 +52,7 @@ fn Night.last_heard(self, source: Source) -> Int {
 }
 
 test "the floor squeaks only for someone in a hurry" {
-  var night = Night(:still, 1)
+  var night = Night(each(Weather.all), 1)
   night.make(:go_to(:chime))
   night.advance(300)
   expect night.last_heard(:floor) == 0

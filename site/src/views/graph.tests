@@ -129,6 +129,33 @@ test "on a phone, a stretch awake fills the graph's height, and begins under its
   expect (mark.x + mark.width / 2.0 - band.x).abs() < 0.1
 }
 
+test "the meter, the marks and the line for almost awake are drawn as high as their numbers" {
+  set_time_limit(120s)
+  tab = begin_night()
+  tab.click("Clock")
+  wait(300ms)
+  tab.click("Stop")
+
+  // She peaked at 63% on step 6, and is now at 61%.
+  wait(1800ms)
+  expect tab.attribute(css(".gauge .fill"), "style") == "width: 61%;"
+  expect percent_up(tab, ".mark") == 63 and percent_up(tab, ".level.waking") == 100
+  expect percent_up(tab, ".level:nth-of-type(2)") == 50
+  expect text_of(tab, ".level") == "awake | almost awake | sound asleep"
+
+  // Her unrest passes the limit as she wakes, but its mark stays on the graph.
+  wait(1800ms)
+  expect tab.attribute(css(".gauge .fill"), "style") == "width: 100%;"
+  expect percent_up(tab, ".mark.awakening") == 100
+}
+
+// How far up the graph a mark's middle is, or the lower edge of a line that's one pixel thick.
+fn percent_up(tab: BrowserTab, selector: Str) -> Int {
+  (graph, box) = (tab.bounding_box(css(".graph")), tab.bounding_box(css(selector)))
+  middle = box.y + (if box.height > 1.0 { box.height / 2.0 } else { 1.0 })
+  (100.0 * (graph.y + graph.height - middle) / graph.height).round().to_int_clamped()
+}
+
 // A night takes seconds to play, so the keys are drawn from a few seeds.
 test "the graph keeps what her meter showed, and is at awake just when she was" {
   set_time_limit(120s)

@@ -3,6 +3,7 @@ import test_tabs { BrowserTab, css, wait }
 import ../audio/speaker { Speaker }
 import ../plain_sleeper { Outcome, sleep_through }
 import ../playing { QuietSpeaker, begin_night, neglect, played, tend, text_of }
+import ../rules/good_ghost { follow_advice }
 import ../rules/house { Weather }
 import ../rules/sounds { Source }
 
@@ -14,6 +15,8 @@ fn check_report(tab: BrowserTab, outcome: Outcome) {
     step => "{step},{if outcome.is_awake[step] { 0 } else { 100 - outcome.unrest[step] / 10 }}",
   )
   expect tab.attribute(css(".graph polyline"), "points") == points.join(" ")
+  expect tab.attribute(css(".graph polygon"), "points")
+    == "0,100 {points.join(" ")} {points.size - 1},100"
 
   awakenings = tab.texts(css(".stirs p")).filter(line => line.starts_with("Woken"))
   expect awakenings == outcome.causes.map(cause => "Woken by {cause}")
@@ -21,8 +24,9 @@ fn check_report(tab: BrowserTab, outcome: Outcome) {
   expect tab.count(css(".lying-awake")) == outcome.causes.size
   expect tab.texts(css(".stirs .stir-number")) == tab.texts(css(".mark"))
 
+  steps = List.filled_by(outcome.voices.size, step => step)
   for source in Source.all {
-    expect steps_in_lane(tab, source) == outcome.voices.count(voices => voices.has(source))
+    expect steps_in_lane(tab, source) == steps.filter(step => outcome.voices[step].has(source))
   }
 
   check_peaks(tab, outcome)
@@ -61,15 +65,17 @@ fn check_verdict(tab: BrowserTab, outcome: Outcome) {
   expect tab.texts(css(".stars .earned")) == labels
 }
 
-fn steps_in_lane(tab: BrowserTab, source: Source) -> Int {
+fn steps_in_lane(tab: BrowserTab, source: Source) -> List<Int> {
   passages = ".lane .{source.name} rect"
-  var total = 0
+  var filled = List<Int>()
   for number in 1..=tab.count(css(passages)) {
-    total += tab.attribute(css("{passages}:nth-of-type({number})"), "width")?.to_int()
-      else panic("a passage has no width")
+    passage = css("{passages}:nth-of-type({number})")
+    first = tab.attribute(passage, "x")?.to_int() else panic("a passage has no place")
+    width = tab.attribute(passage, "width")?.to_int() else panic("a passage has no width")
+    for step in first..first + width { filled.push(step) }
   }
 
-  total
+  filled
 }
 
 test "the report on a clumsy night follows from the notes that were played" {
@@ -129,6 +135,12 @@ test "in frost or a gale, the report on a tended night follows from the notes th
   // Every noise got its turn, and there was something to compare.
   expect tab.count(css(".lane")) == rhythms
   expect outcome.causes.size == awakenings and outcome.peaks.size == peaks
+
+  // Its stars are kept for this kind of night, and no other.
+  earned = tab.count(css(".earned"))
+  tab.reload()
+  expect tab.count(css("[aria-label='{title(weather)}'] .earned")) == earned
+  expect tab.count(css(".earned")) == earned
 }
 
 // A night takes seconds to play, so the keys are drawn from a few seeds.
@@ -144,6 +156,10 @@ test "in any weather, the report on a night of random keys follows from the note
   }
 
   check_report(tab, sleep_through(played()))
+}
+
+test "the headline counts her awakenings" {
+  expect headline(follow_advice(:frost, 1, 3000)) == "Ida woke twice, but slept till morning."
 }
 
 test "listening plays the same night again, and then stops" {
