@@ -35,6 +35,8 @@ fn stretches(diary: [Entry], is_included: fn(Entry) -> Bool) -> List<Passage> {
   var found = List<Passage>()
   for step, entry in diary {
     invariant every passage in found { passage.start < passage.end }
+
+    // The passages so far cover just the included steps that are done.
     invariant every other: Int {
       covers(found, other) == (0 <= other < step and is_included(diary[other]))
     }

@@ -211,30 +211,6 @@ proof fn marks_are_kept(stirs: Stirs, diary: [Entry], later_stirs: Stirs, later_
   claim every step in 0..=now {
     if later_diary[step].unrest >= 500 { is_marked(step, later_stirs, later_diary) }
   }
-
-  prove every step in 0..now {
-    every stir in stirs.all() {
-      if stands_for(stir, step, diary) { is_marked(step, later_stirs, later_diary) }
-    }
-  } by {
-    prove stands_for(stir, step, later_diary)
-    if not later_stirs.all().has(stir) {
-      prove stirs.current == stir
-      prove every higher in later_stirs.all() {
-        if higher.step == now and higher.unrest >= stir.unrest {
-          stands_for(higher, step, later_diary)
-        }
-      }
-    }
-  }
-
-  prove every stir in later_stirs.all() {
-    if later_diary[now].unrest >= 500
-        and stir.unrest >= later_diary[now].unrest
-        and (stir.step == now or stirs.current == stir) {
-      stands_for(stir, now, later_diary)
-    }
-  }
 }
 
 fn react(edit unrest: Unrest, beat: Beat, voice_count: Size) {
