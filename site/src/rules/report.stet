@@ -59,6 +59,8 @@ pub fn players(diary: [Entry]) -> List<Source> {
       == (source.kind == :rhythm and diary.any(entry => entry.beat.heard.level(source) > 0))
   }
 
+  claim every source: Source { result.count(player => player == source) <= 1 }
+
   Source.all.filter(source => source.kind == :rhythm and steps_since_entrance(diary, source) > 0)
 }
 
