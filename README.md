@@ -7,8 +7,8 @@ music. In the morning there's a graph of each near awakening, and you can listen
 
 The page synthesizes all of its sound. It's written in Stet, whose pages are experimental.
 
-    stet run --watch    # serves the page, and needs Node 22.15 or later
-    stet test           # some of the tests need Chromium
+    stet run --watch       # serves the page, and needs Node 22.15 or later
+    stet test --scripts    # needs Chromium. Only the scripts listen to the sound
     stet prove
 
 ## How to play
@@ -32,31 +32,44 @@ played muted (M). P pauses it.
 
 | Rule | Proved | Only tested |
 |-|-|-|
-| She's startled by the difference between what she expected and what she heard. | While she's asleep, a sound startles her exactly when it differs and isn't wholly masked. Losing a sound is exactly as bad as gaining it. A step that's just as she expected never adds to her unrest. | How large a startle is, and that stopping the clock is worse than dropping the pan. |
-| She hears the same events as the player. | Her diary records what she heard, and a step's notes are those sounds, once each and just as loud. A move changes nothing in her by itself. | That the page sends those notes to the speaker. A separate model rebuilds whole nights' graphs and causes from the played notes alone. |
-| She learns whatever repeats. | Each repeat of a sound or a silence brings her expectation closer to it. | That it's exact within nine repeats, and that one crash isn't learned. |
-| A sound masks only others in its own pitch range. | Nothing in another range changes a startle. A steady sound hides any change in its range that's no louder. Masking never makes a startle worse, and sounds that come when she expects silence can't hide each other. | That each note's pitch is in its source's range. |
-| Each awakening names one cause. | She wakes exactly when her unrest reaches the limit. The one cause that's named has a share of that unrest, and no other has more. | That each startle is put down to the right cause, and what the page then says. |
-| Three awakenings end the night. | She gives up exactly at the third, there's never a fourth, and time stops in a night that has ended. | That the report follows. |
-| The graph shows every near awakening. | Whenever she's between halfway and waking, a near awakening at least that high is on record. It's kept unless that same spell goes on to wake her. | Gathering them into a list, and drawing them. |
-| The graph shows what her meter showed, and is at "awake" exactly when she is. | A step's height is 100% exactly when she's awake at that step. Hearing a new step changes no earlier one. | The height while she's asleep, that the meter and both graphs draw those heights, and the red bands. |
+| She's startled by the difference between what she expected and what she heard. | While she's asleep, a sound startles her exactly when it differs and isn't wholly masked. With nothing to cover it, the startle is a sixteenth of the difference squared, or half that for a hum, rounded up. A larger change is never gentler, and losing a sound is exactly as bad as gaining it. Each step is measured against what her memory expected. If she was asleep, her unrest gains exactly that step's startles, and if not, nothing. So a step that's just as she expected never adds to it. | How large a partly masked startle is, how fast unrest wears off, and that stopping the clock is worse than dropping the pan. |
+| She hears the same events as the player. | Her diary records what she heard, and a step's notes are those sounds, once each and just as loud. The speaker is given only the notes of a step of her diary, and none while it's muted. Given a step, the synthesizer plays each of its notes. Beginning, resuming and listening each switch the speaker on. A move changes nothing in her by itself. | That each step is sent once and on time, and that the speaker passes it on whole. That sound comes out, and that each source is audible and grows with its loudness. |
+| She learns whatever repeats. | She learns every step, awake or asleep. Each repeat of a sound or a silence closes at least two fifths of the gap to what she expects. Hearing anything but a hum for the first time doesn't make her expect it. | That the gap is gone within nine repeats, and that she goes to bed knowing the clock. |
+| A sound masks only others in its own pitch range. | Nothing in another range changes a startle. A steady sound hides any change in its range that's no louder. Nothing is wholly hidden except by a sound that she both expected and heard, and that's at least as loud. Masking never makes a startle worse. Each note's pitch is in its source's range. | Which sources are in each range, and that most of each one's energy really is there, at its lowest note and its highest. |
+| Each awakening names one cause. | She wakes exactly when her unrest reaches the limit. Each startle is put down to its own source, as a sound if there was more than she expected and as a silence if less. The one cause that's named has a share of that unrest, and no other has more. It never changes afterward. | That the oldest startles wear off first, who wins a tie, and what the page then says. |
+| Three awakenings end the night. | Each one keeps her awake for 32 steps. She gives up exactly at the third, and hears nothing after it. Otherwise she hears each step as its time comes, and the night ends after all 672. Time stops in a night that has ended. | That the report follows. |
+| The graph shows every near awakening. | Every step at which she's halfway to waking or more has a mark in the same spell that's at least as high. Each mark has the unrest that she really had at its step, and the list has them all, in order. | That a spell has only one mark, the cause of a near awakening, and drawing them. |
+| The graph shows what her meter showed, and is at "awake" exactly when she is. | A step's height is 100% exactly when she's awake at that step. Otherwise it's her unrest as a share of the limit, rounded down. Her meter is the latest height, and hearing a new step changes no earlier one. The red bands' stretches are just the steps that she was awake. | That the meter and both graphs draw those heights and stretches. |
+| Each star is earned when its label says. | There's one for reaching six. With that, there's one if she was never awake, and one for 75% music or more. The share of music is counted from each rhythm's first sound, and rounded down. | Which rhythms are in the music at each step, and showing and keeping the stars. |
 
-The proofs cover calls that return, and don't rule out a panic. Walking, the weather, the stars and
-the controls are only tested. No test checks the waveform that the synthesizer makes. Its levels and
-spectrum were measured by hand in Chromium, and nobody has yet judged it by ear.
+The proofs cover calls that return, and don't rule out a panic. Those about the speaker also rely on
+Stet's experimental model of a page, and stop where the browser's audio begins. Walking, the weather
+and the controls are only tested.
+
+A separate model, in plain_sleeper.tests, rebuilds whole nights from the played notes alone, in each
+kind of weather. The morning's graph, causes, figures and stars are compared with it.
+
+The scripts in site/test record the waveform in Chromium. night_aloud.mjs plays the built page, and
+each_sound.mjs plays every source alone through the real speaker. They render into memory, with
+their own stand-in for a browser's rule that sound needs a click. So no test uses a loudspeaker or
+another browser, and nobody has yet judged the sound by ear.
 
 ## Choices that the brief left open
 
 - She expects a loudness from each thing at each of a bar's eight steps. She doesn't follow the
   melody, so the lullaby's changes of chord don't startle her.
+- The pitch ranges meet at middle C, and two octaves above it. A sound's overtones and noise spill
+  over those edges, but it masks and is masked only in its own range.
 - Only the familiar part of a sound masks another. She takes to a hum faster than to a rhythm.
 - After waking she lies listening for four bars, and can't be woken again in that time. The
-  graph fills that stretch in red, up to the last step that she's awake.
+  graph fills that stretch in red, up to the last step that she's awake. The next step, in which she
+  drops off, can't startle her either.
 - A near awakening starts at 50% of the way to waking, ends below 40% and is marked at its peak.
 - A rhythm is in the music when it's at least two notches loud, not drowned out and close to what
   she expects. Each one helps her settle. "Music" is the share of their time that the rhythms spent
   that way, counted from the first sound of each.
 - Pausing or leaving the tab stops the night, so it's no silence to her. Muting affects only you.
+  So does a browser that suspends the sound while the page is showing. A pause brings that back.
 - The browser keeps your best stars for each night. A reload abandons the night in progress.
 
 ## The code
