@@ -43,6 +43,16 @@ test "nothing startles her for four bars after she wakes" {
   expect sleeper.stirs.awakenings.map(stir => stir.step) == [0, 36]
 }
 
+test "a crash startles her in the first step that she's asleep again" {
+  var sleeper = used_to([])
+  sleeper.hear(Mix.of([(:pan, 100), (:door, 100)]))
+  for _ in 0..31 { sleeper.hear(Mix.silence()) }
+  expect sleeper.mood() == :awake
+
+  sleeper.hear(Mix.of([(:vase, 100)]))
+  expect sleeper.wakefulness() == 62 and sleeper.mood() == :stirring
+}
+
 test "a faint rhythm, a masked one and a hum aren't part of the music" {
   sounds: List<(Source, Loudness)> = [(:clock, 10), (:radiator, 30), (:fan, 30), (:fridge, 20)]
   var sleeper = used_to(sounds)
