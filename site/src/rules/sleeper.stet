@@ -59,6 +59,10 @@ pub type Sleeper {
   // Waking clears her unrest.
   claim 0 <= @unrest.total < waking_unrest
   claim if @steps_until_asleep > 0 { @unrest.total == 0 }
+  // Whenever she's shown asleep, she has felt every startle of that step.
+  claim every entry in @diary {
+    entry.is_awake or entry.unrest >= Source.all.sum(source => Int(entry.beat.startle(source)))
+  }
   // Her awakenings are just the steps at which her unrest reached the limit.
   claim every stir in @stirs.awakenings { 0 <= stir.step < @diary.size }
   claim every step in 0..@diary.size {
