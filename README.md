@@ -32,7 +32,7 @@ played muted (M). P pauses it.
 
 | Rule | Proved | Only tested |
 |-|-|-|
-| She's startled by the difference between what she expected and what she heard. | While she's asleep, a sound startles her exactly when it differs and isn't wholly masked. With nothing to cover it, the startle is a sixteenth of the difference squared, or half that for a hum, rounded up. A larger change is never gentler, and losing a sound is exactly as bad as gaining it. Each step is measured against what her memory expected. If she was asleep, her unrest gains exactly that step's startles, and if not, nothing. So a step that's just as she expected never adds to it. | How large a partly masked startle is, how fast unrest wears off, and that stopping the clock is worse than dropping the pan. |
+| She's startled by the difference between what she expected and what she heard. | While she's asleep, a sound startles her exactly when it differs and isn't wholly masked. With nothing to cover it, the startle is a sixteenth of the difference squared, or half that for a hum, rounded up. A larger change is never gentler, and losing a sound is exactly as bad as gaining it. Each step is measured against what her memory expected. In each step that she's shown asleep or wakes, her unrest gains exactly that step's startles, and while she lies awake it gains nothing. So a step that's just as she expected never adds to it. | How large a partly masked startle is, how fast unrest wears off, and that stopping the clock is worse than dropping the pan. |
 | She hears the same events as the player. | Her diary records what she heard, and a step's notes are those sounds, once each and just as loud. The speaker is given only the notes of a step of her diary, and none while it's muted. Given a step, the synthesizer plays each of its notes. Beginning, resuming and listening each switch the speaker on. A move changes nothing in her by itself. | That each step is sent once and on time, and that the speaker passes it on whole. That sound comes out, and that each source is audible and grows with its loudness. |
 | She learns whatever repeats. | She learns every step, awake or asleep. Each repeat of a sound or a silence closes at least two fifths of the gap to what she expects. Hearing anything but a hum for the first time doesn't make her expect it. | That the gap is gone within nine repeats, and that she goes to bed knowing the clock. |
 | A sound masks only others in its own pitch range. | Nothing in another range changes a startle. A steady sound hides any change in its range that's no louder. Nothing is wholly hidden except by a sound that she both expected and heard, and that's at least as loud. Masking never makes a startle worse. Each note's pitch is in its source's range. | Which sources are in each range, and that most of each one's energy really is there, at its lowest note and its highest. |
@@ -62,8 +62,7 @@ another browser, and nobody has yet judged the sound by ear.
   over those edges, but it masks and is masked only in its own range.
 - Only the familiar part of a sound masks another. She takes to a hum faster than to a rhythm.
 - After waking she lies listening for four bars, and can't be woken again in that time. The
-  graph fills that stretch in red, up to the last step that she's awake. The next step, in which she
-  drops off, can't startle her either.
+  graph fills that stretch in red, up to the last step that she's awake.
 - A near awakening starts at 50% of the way to waking, ends below 40% and is marked at its peak.
 - A rhythm is in the music when it's at least two notches loud, not drowned out and close to what
   she expects. Each one helps her settle. "Music" is the share of their time that the rhythms spent

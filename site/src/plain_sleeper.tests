@@ -25,7 +25,7 @@ pub fn sleep_through(played: [List<Note>]) -> Outcome {
   var spell = List<Peak>()
   for step, sounds in steps {
     voices = Source.all.filter(source => sings(steps[max(0, step - 7)..step + 1], source))
-    if step > woke_at + 32 {
+    if step > woke_at + 31 {
       for _ in 0..5 + blame.size / 50 + voices.size { _ = blame.pop_front() }
       for source in Source.all {
         for _ in 0..startle(sounds, source) { blame.push_back(cause(sounds, source)) }

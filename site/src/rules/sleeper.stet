@@ -80,7 +80,7 @@ pub type Sleeper {
     == if @stirs.awakenings.last() is some(stir) { max(0, stir.step + 33 - @diary.size) } else { 0 }
   claim every later in 0..@stirs.awakenings.size {
     every earlier in 0..later {
-      @stirs.awakenings[earlier].step + 32 < @stirs.awakenings[later].step
+      @stirs.awakenings[earlier].step + 32 <= @stirs.awakenings[later].step
     }
   }
   // Each mark on the graph is at a step that happened, and has the unrest that she had then.
@@ -135,6 +135,7 @@ spec fn Sleeper.latest(self) -> Entry { @diary[@diary.size - 1] }
 pub fn Sleeper.hear(edit self, heard: Mix) {
   proved require not @has_given_up()
   spec slot = old @diary.size % steps_per_bar
+  spec is_still_awake = old @steps_until_asleep > 1
 
   // The diary gains one entry, with what she heard and what her memory had expected.
   claim @diary.size == old @diary.size + 1
@@ -145,7 +146,7 @@ pub fn Sleeper.hear(edit self, heard: Mix) {
 
   // Asleep, she gains all of this step's startles. Awake, she gains nothing.
   claim @latest().unrest
-    == if (old self).is_awake() {
+    == if is_still_awake {
       0
     } else {
       max(0, old @unrest.total - relief(old @unrest.total, @latest().voices.size))
@@ -166,7 +167,7 @@ pub fn Sleeper.hear(edit self, heard: Mix) {
   claim @stirs.awakenings[..old @stirs.awakenings.size] == old @stirs.awakenings
 
   // Each cause's share of her unrest follows its own startles, and an awakening names the largest.
-  claim if not (old self).is_awake()
+  claim if not is_still_awake
       and after_reacting(old @unrest, @latest().beat, @latest().voices.size) returns felt {
     if @latest().unrest < waking_unrest {
       @unrest == felt
@@ -185,7 +186,8 @@ pub fn Sleeper.hear(edit self, heard: Mix) {
   @memory.learn(step % steps_per_bar, heard)
 
   voices = voices_in(latest_beats(@diary, steps_per_bar - 1) + [beat])
-  if @is_awake() { @steps_until_asleep -= 1 } else { react(edit @unrest, beat, voices.size) }
+  @steps_until_asleep = max(0, @steps_until_asleep - 1)
+  if @steps_until_asleep == 0 { react(edit @unrest, beat, voices.size) }
 
   unrest = @unrest.total
   @stirs.note(step, @unrest)

@@ -40,7 +40,16 @@ test "nothing startles her for four bars after she wakes" {
   sleeper.hear_bars(3, [(:vase, 100)])
   expect sleeper.is_awake() and sleeper.unrest.total == 0 and sleeper.stirs.awakenings.size == 1
   sleeper.hear_bars(1, [(:vase, 100), (:pipe, 100)])
-  expect sleeper.stirs.awakenings.map(stir => stir.step) == [0, 36]
+  expect sleeper.stirs.awakenings.map(stir => stir.step) == [0, 34]
+}
+
+test "a loud enough crash wakes her again just as she drops off" {
+  var sleeper = used_to([])
+  for step in 0..=32 {
+    sleeper.hear(Mix.of(if step % 32 == 0 { [(:pan, 100), (:door, 100)] } else { [] }))
+  }
+
+  expect sleeper.stirs.awakenings.map(stir => stir.step) == [0, 32]
 }
 
 test "a crash startles her in the first step that she's asleep again" {

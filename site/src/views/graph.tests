@@ -70,9 +70,10 @@ test "the line stays at awake while she lies awake, and comes down when she fall
   expect line(tab)[..8] == [0, 0, 22, 21, 43, 41, 63, 61]
   expect steps_at_awake(tab) == steps(13, 32) and steps_in_bands(tab) == steps(13, 32)
 
+  // She drops off on a knock of 40 where she expected 15, which startles her by 40.
   wait(300ms)
   expect text_of(tab, ".gauge h2") == "Ida is sound asleep"
-  expect line(tab)[44..] == [100, 0] and steps_in_bands(tab) == steps(13, 32)
+  expect line(tab)[44..] == [100, 4] and steps_in_bands(tab) == steps(13, 32)
   expect tab.attribute(css(".mark"), "data-tip") == "11:08 pm: the missing tick of the clock"
   expect tab.count(css(".mark")) == 1
 }
@@ -82,9 +83,9 @@ test "the morning's line is at awake for each stretch that she lay awake, and en
   neglect(tab)
 
   // She woke at 11:36 pm, 12:05 am and 12:30 am.
-  expect steps_at_awake(tab) == steps(59, 32) + steps(105, 32) + [145]
+  expect steps_at_awake(tab) == steps(59, 32) + steps(104, 32) + [144]
   expect steps_in_bands(tab) == steps_at_awake(tab)
-  expect line(tab).size == 146 and played().size == 146
+  expect line(tab).size == 145 and played().size == 145
   expect tab.count(css(".mark.awakening")) == 3
   expect tab.texts(css(".stirs p")).count(row => row.starts_with("Woken by")) == 3
 }
