@@ -107,7 +107,7 @@ test "a night that ends while she's awake is drawn at awake up to its last step,
   tab.click("Louder")
   neglect(tab)
 
-  expect text_of(tab, ".verdict h2") == "Ida woke once, but slept till morning."
+  expect text_of(tab, ".verdict h2") == "Ida woke once, and was still awake at six."
   expect line(tab).size == 672 and line(tab)[660] == 99
   expect steps_at_awake(tab) == steps(661, 11) and steps_in_bands(tab) == steps(661, 11)
   expect tab.count(css(".mark.awakening")) == 1
