@@ -2,8 +2,9 @@
 import icons { Icon }
 import ../game
 import ../picture/scene { Scene }
-import ../rules/night { Night, steps_per_night, time_at }
+import ../rules/night { steps_per_night, time_at }
 import ../rules/report { Star, music_percent, stars }
+import ../rules/sleeper { Sleeper }
 import ../rules/sounds { steps_per_bar }
 import ../rules/stirs { Stir, percent_awake }
 import ./evening { title }
@@ -30,7 +31,7 @@ view Verdict() {
   <section class="panel verdict">
     <hgroup>
       <p class="muted">{title(game.tonight.house.weather)}</p>
-      <h2 tabindex="-1" autofocus>{headline(game.tonight)}</h2>
+      <h2 tabindex="-1" autofocus>{headline(@ida)}</h2>
     </hgroup>
     <div class="outcome">
       <dl>
@@ -55,12 +56,12 @@ view Verdict() {
   </section>
 }
 
-fn headline(ended: Night) -> Text {
-  match ended.sleeper.stirs.awakenings.size {
+fn headline(ida: Sleeper) -> Text {
+  match ida.stirs.awakenings.size {
     0 => "Ida slept right through."
     1 => "Ida woke once, but slept till morning."
     2 => "Ida woke twice, but slept till morning."
-    else => "Ida gave up on sleep at {time_at(ended.step())}."
+    else => "Ida gave up on sleep at {time_at(ida.stirs.awakenings[2].step)}."
   }
 }
 

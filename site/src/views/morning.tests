@@ -5,7 +5,8 @@ import ../plain_sleeper { Outcome, sleep_through }
 import ../playing { QuietSpeaker, begin_night, neglect, played, tend, text_of }
 import ../rules/good_ghost { follow_advice }
 import ../rules/house { Weather }
-import ../rules/sounds { Source }
+import ../rules/memory { Memory }
+import ../rules/sounds { Mix, Source }
 
 with test_tabs, Speaker = QuietSpeaker {}
 
@@ -159,8 +160,25 @@ test "in any weather, the report on a night of random keys follows from the note
 }
 
 test "the headline counts her awakenings" {
-  expect headline(follow_advice(:frost, 1, 3000)) == "Ida woke twice, but slept till morning."
+  ida = follow_advice(:frost, 1, 3000).sleeper
+  expect headline(ida) == "Ida woke twice, but slept till morning."
 }
+
+// Each lull is a number of silent steps, and a crash comes between one and the next.
+test "the headline agrees with her face and her awakenings" (lulls: List<Lull>) {
+  var ida = Sleeper(Memory.of([Mix.silence(); steps_per_bar]))
+  for index, lull in lulls {
+    if index > 0 { ida.hear(Mix.of([(:pan, 100), (:door, 100)])) }
+    if ida.has_given_up() { break }
+    for _ in 0..lull { ida.hear(Mix.silence()) }
+  }
+
+  (words, woken) = (headline(ida), ida.stirs.awakenings.size)
+  expect words.contains("slept") == (ida.mood() != :awake)
+  expect words.contains(["right through", "woke once", "woke twice", "gave up"][woken])
+}
+
+type Lull = Int where 0 <= it <= 64
 
 test "listening plays the same night again, and then stops" {
   tab = begin_night()
