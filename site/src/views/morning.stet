@@ -57,10 +57,11 @@ view Verdict() {
 }
 
 fn headline(ida: Sleeper) -> Text {
+  ending = if ida.is_awake() { "and was still awake at six" } else { "but slept till morning" }
   match ida.stirs.awakenings.size {
     0 => "Ida slept right through."
-    1 => "Ida woke once, but slept till morning."
-    2 => "Ida woke twice, but slept till morning."
+    1 => "Ida woke once, {ending}."
+    2 => "Ida woke twice, {ending}."
     else => "Ida gave up on sleep at {time_at(ida.stirs.awakenings[2].step)}."
   }
 }
