@@ -45,6 +45,17 @@ test "a double click nudges once, and a nudge off the pulse is a bump" {
   expect text_of(tab, ".nudge") == "Nudge it into time: 2 to go"
 }
 
+test "a double click that begins in time is no bump, even if the lights part before it ends" {
+  tab = begin_night()
+  tab.click("Radiator")
+  wait(2500ms)
+  tab.click("Nudge")
+  wait(150ms)
+  expect tab.count(css(".nudge.now")) == 0
+  tab.click("Nudge")
+  expect text_of(tab, ".nudge") == "Nudge it into time: 2 to go"
+}
+
 test "stopping the clock wakes her, and the page says why" {
   tab = begin_night()
   tab.click("Clock")
