@@ -37,6 +37,26 @@ test "a nudge works only near the pulse" {
   expect night.house.thing(:radiator).strays == strays
 }
 
+type PulseMs = Int where 0 <= it < 1200
+type ClickGapMs = Int where 0 <= it <= 500
+
+test "a double click's second half is never a bump" (first_ms: PulseMs, gap_ms: ClickGapMs) {
+  var once = standing_at(:radiator)
+  once.advance(first_ms)
+  was_on_pulse = once.is_on_pulse()
+  once.make(:nudge)
+  once.advance(gap_ms)
+  var twice = copy once
+  twice.make(:nudge)
+
+  // It puts one beat right if either half is in time.
+  expect twice.house.thing(:radiator).strays
+    == if was_on_pulse or once.is_on_pulse() { 2 } else { 3 }
+
+  // Unless it was the second half that did so, the house is just as one click would have left it.
+  if was_on_pulse or not once.is_on_pulse() { expect twice.house.things == once.house.things }
+}
+
 test "a nudge off the pulse makes a noise" {
   var night = standing_at(:radiator)
   night.advance(600)
