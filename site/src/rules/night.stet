@@ -14,12 +14,14 @@ pub const pulse_ms = step_ms * steps_per_bar / 2
 const earliest_nudge_ms = 160
 const latest_nudge_ms = 260
 
+const double_click_ms = 500
+
 pub type Ending = dawn | gave_up
 
 pub type Move = go_to(Source) | hurry | softer | louder | stop | nudge | rescue
 
 // The player's latest nudge, and the pulse that it was nearest to.
-pub data Nudge { source: Source, pulse: Int, is_on_time: Bool }
+pub data Nudge { source: Source, at_ms: Size, pulse: Int, is_on_time: Bool }
 
 pub type Night {
   pub readonly house: House,
@@ -113,14 +115,26 @@ fn Night.turn_by(edit self, change: Int) {
   thing.turn_to(thing.level + change)
 }
 
-// A nudge off the pulse bumps the thing. A second one on the same pulse is just ignored, so that a
-// double click costs nothing.
+// A nudge off the pulse bumps the thing.
 fn Night.nudge(edit self) {
-  nudge = Nudge { source: @reached(), pulse: @nearest_pulse(), is_on_time: @is_on_pulse() }
-  if @last_nudge == nudge { return }
+  nudge = Nudge {
+    source: @reached(),
+    at_ms: @elapsed_ms,
+    pulse: @nearest_pulse(),
+    is_on_time: @is_on_pulse(),
+  }
+
+  if @last_nudge is some(last) and nudge.repeats(last) { return }
   @last_nudge = nudge
   edit thing = @house.thing(nudge.source)
   if nudge.is_on_time { thing.nudge() } else { thing.bump() }
+}
+
+// Each pulse puts only one beat right, and the second half of a double click is never a bump.
+fn Nudge.repeats(self, last: Nudge) -> Bool {
+  if @source != last.source { return false }
+  if @is_on_time { return last.is_on_time and last.pulse == @pulse }
+  @at_ms - last.at_ms <= double_click_ms
 }
 
 pub fn Night.nearest_pulse(self) -> Int { (@elapsed_ms + pulse_ms / 2) / pulse_ms }

@@ -37,6 +37,14 @@ test "a nudge works only near the pulse" {
   expect night.house.thing(:radiator).strays == strays
 }
 
+test "a miss that comes too late to be half of a double click is a bump" {
+  var night = standing_at(:radiator)
+  night.make(:nudge)
+  night.advance(501)
+  night.make(:nudge)
+  expect night.last_nudge?.is_on_time == false
+}
+
 type PulseMs = Int where 0 <= it < 1200
 type ClickGapMs = Int where 0 <= it <= 500
 
