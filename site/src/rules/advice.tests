@@ -46,6 +46,22 @@ test "something that's about to give way comes before a noise that's swelling" {
   expect most_urgent(night, besides: urgent) == :radiator
 }
 
+test "a radiator that acts up again at its loudest is out of time, and not getting louder" {
+  var night = Night(:still, each(0..20))
+  night.make(:go_to(:radiator))
+  night.advance(2400)
+  for _ in 0..3 {
+    night.make(:louder)
+    night.make(:nudge)
+    night.advance(1200)
+  }
+
+  // The weather's next trouble comes now, and on some nights it's the radiator's.
+  night.advance(10_800)
+  expect night.house.thing(:radiator).is_at_top()
+  expect condition_of(night, :radiator) != :swelling
+}
+
 test "someone who follows the advice slowly sees a still night out, with all of its music" {
   night = follow_advice(:still, each(0..5), 3000)
   expect night.sleeper.stirs.awakenings.is_empty() and night.sleeper.voices().size == 6
