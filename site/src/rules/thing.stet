@@ -70,7 +70,7 @@ pub fn Thing.act_up(edit self, swell_bars: Int) {
   @is_dormant = false
   @level = max(@level, starting_level)
   @steps_between_swells = swell_bars * steps_per_bar
-  @steps_until_swell = @steps_between_swells
+  @start_next_swell()
   @slip()
 }
 
@@ -113,6 +113,10 @@ fn Thing.choose_strikes(edit self, edit rng: Rng) {
 
 fn Thing.swell(edit self) {
   @turn_to(@level + notch)
+  @start_next_swell()
+}
+
+fn Thing.start_next_swell(edit self) {
   if not @is_at_top() { @steps_until_swell = @steps_between_swells }
 }
 
