@@ -1,4 +1,4 @@
-import test_tabs { css, wait }
+import test_tabs { css, role, wait }
 import ./audio/speaker { Speaker }
 import ./playing { QuietSpeaker, begin_night, meter, text_of }
 
@@ -39,4 +39,15 @@ test "a key that's held down counts once" {
   var keyboard = Listener()
   expect shortcut_for(KeyEvent { key: "ArrowDown" }, edit keyboard) == :softer
   expect shortcut_for(KeyEvent { key: "ArrowDown", repeat: true }, edit keyboard) is none
+}
+
+test "during the night, Tab reaches a mark on the graph and shows its time and cause" {
+  tab = begin_night()
+  tab.click("Clock")
+  wait(300ms)
+  tab.click("Stop")
+  wait(3600ms)
+  tab.press_in("Cellar door", "tab")
+  wait(1s)
+  expect tab.texts(role(:tooltip)) == ["11:08 pm: the missing tick of the clock"]
 }
