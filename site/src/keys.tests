@@ -1,6 +1,6 @@
 import test_tabs { css, role, wait }
 import ./audio/speaker { Speaker }
-import ./playing { QuietSpeaker, begin_night, meter, text_of }
+import ./playing { QuietSpeaker, begin_night, meter, neglect, text_of }
 
 with test_tabs, Speaker = QuietSpeaker {}
 
@@ -50,4 +50,15 @@ test "during the night, Tab reaches a mark on the graph and shows its time and c
   tab.press_in("Cellar door", "tab")
   wait(1s)
   expect tab.texts(role(:tooltip)) == ["11:08 pm: the missing tick of the clock"]
+}
+
+test "on each screen, whatever has a tooltip is a stop for the Tab key" {
+  pointer_only = css("[data-tip]:not(button, [tabindex='0'])")
+  tab = begin_night()
+  wait(20s)
+  expect tab.count(css(".mark[data-tip]")) > 0 and tab.count(pointer_only) == 0
+  neglect(tab)
+  expect tab.count(pointer_only) == 0
+  tab.click("Choose a night")
+  expect tab.count(pointer_only) == 0
 }
