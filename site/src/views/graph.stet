@@ -51,6 +51,7 @@ view Mark(stir: Stir, number: Int) {
     class.awakening={stir.is_awakening()}
     style.left="{across(stir.step)}%"
     style.bottom="{percent_awake(stir.unrest)}%"
+    tabindex="0"
     data-tip="{time_at(stir.step)}: {stir.cause.describe()}"
   >
     "{number}"
