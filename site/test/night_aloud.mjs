@@ -30,9 +30,12 @@ const heard = await record(process.env.SITE, 40, async recorder => {
   await recorder.click("Carry on")
   await listen("resumed", 1200)
 
+  const time = () => document.querySelector(".time").textContent
+  const times = [time()]
   recorder.suspend()
   await ringOut()
   await listen("suspended", 1200)
+  times.push(time())
   await recorder.click("Pause")
   await recorder.click("Carry on")
   await listen("back from a call", 1200)
@@ -40,7 +43,7 @@ const heard = await record(process.env.SITE, 40, async recorder => {
   await recorder.stop()
   const peaks = Object.entries(spans).map(([name, span]) => [name, recorder.peak(...span)])
   const firstBar = Array.from({ length: 2400 }, (_, ms) => recorder.peak(ms, ms + 1))
-  return { peaks: Object.fromEntries(peaks), firstBar }
+  return { peaks: Object.fromEntries(peaks), firstBar, times }
 })
 
 for (const name of ["first bar", "unmuted", "resumed", "back from a call"]) {
@@ -50,6 +53,8 @@ for (const name of ["first bar", "unmuted", "resumed", "back from a call"]) {
 for (const name of ["muted", "paused", "suspended"]) {
   assert.ok(heard.peaks[name] < 0.001, `${name}: it isn't silent, at ${heard.peaks[name]}`)
 }
+
+assert.equal(heard.times[1], heard.times[0], "the night went on while its sound was suspended")
 
 // The first bar is the clock alone, which ticks on every other step. A tick fades within 200 ms.
 const ticks = []
@@ -62,3 +67,14 @@ assert.ok(ticks[0] < 150, `the first tick came ${ticks[0]} ms after the click`)
 for (const [index, ms] of ticks.entries()) {
   assert.ok(Math.abs(ms - ticks[0] - 600 * index) <= 5, `the ticks came unevenly, at ${ticks} ms`)
 }
+
+// She's listening from the first tick, so that one has to be played however late the sound starts.
+const firstTick = await record(process.env.SITE, 2, async recorder => {
+  recorder.startSlowly(200)
+  await recorder.click("Put out the light")
+  await recorder.wait(600)
+  await recorder.stop()
+  return recorder.peak(200, 400)
+})
+
+assert.ok(firstTick > 0.05, "the first tick was lost while the sound started up")

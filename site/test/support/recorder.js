@@ -4,7 +4,7 @@
 function install(seconds) {
   const rate = 48000
   let context = null, rendering = null, recording = null
-  let isClicking = false, isRunning = false, nowMs = 0, audioStartMs = 0
+  let isClicking = false, runningFromMs = Infinity, startUpMs = 0, nowMs = 0, audioStartMs = 0
 
   // As in the strictest browsers, there's no sound until it's asked for during a click.
   window.AudioContext = class extends OfflineAudioContext {
@@ -15,8 +15,8 @@ function install(seconds) {
       audioStartMs = nowMs
     }
 
-    get state() { return isRunning ? "running" : "suspended" }
-    async resume() { isRunning ||= isClicking }
+    get state() { return nowMs >= runningFromMs ? "running" : "suspended" }
+    async resume() { if (isClicking) runningFromMs = Math.min(runningFromMs, nowMs + startUpMs) }
   }
 
   const frames = new Map()
@@ -75,7 +75,10 @@ function install(seconds) {
     },
 
     // A phone does this when it takes a call.
-    suspend() { isRunning = false },
+    suspend() { runningFromMs = Infinity },
+
+    // Wireless headphones take a moment to wake.
+    startSlowly(ms) { startUpMs = ms },
 
     // The rest of these can be asked only after `stop`.
     async stop() {
