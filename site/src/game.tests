@@ -1,5 +1,7 @@
-import test_tabs { open_tab, wait }
+import random
+import test_tabs { css, open_tab, wait }
 import ./playing { QuietSpeaker, begin_night, meter, neglect, played }
+import ./rules/tune { Note }
 
 with test_tabs, Speaker = QuietSpeaker {}
 
@@ -78,6 +80,45 @@ test "leaving the tab pauses the night" {
   expect played().size == 1 and tab.is_visible("Carry on")
   tab.press("escape")
   expect not tab.is_visible("Carry on")
+}
+
+// The browser suspends this speaker's sound for about a third of the time, in half seconds.
+data FitfulSpeaker {}
+
+FitfulSpeaker is Speaker {
+  fn switch_on(self) {}
+
+  fn is_suspended(self) -> Bool {
+    var rng = random.new(Clock.now().ms() / 500)
+    rng.chance(0.35)
+  }
+
+  fn play(self, _notes: [Note], _late_ms: Int) {
+    if @is_suspended() { panic("the player can't hear this step") }
+  }
+}
+
+test "however the sound comes and goes, a night and its replay are heard to the end"
+    with Speaker = FitfulSpeaker {} {
+  set_time_limit(120s)
+
+  // Each run meets a different stretch of the speaker's fits.
+  wait(each(0h, 1h, 2h))
+  tab = begin_night()
+  tab.set_frame_rate(5)
+  while tab.count(css(".verdict")) == 0 {
+    if tab.count(css("dialog")) == 1 { tab.click("Carry on") }
+    wait(1s)
+  }
+
+  // Left alone, she gives up at step 144.
+  expect played().size == 145
+
+  tab.click("Listen to the night")
+  while tab.value("Listen from") != "144" {
+    if tab.is_visible("Listen to the night") { tab.click("Listen to the night") }
+    wait(1s)
+  }
 }
 
 test "no run of random clicks breaks the page" {

@@ -9,6 +9,7 @@ pub data QuietSpeaker {}
 
 pub QuietSpeaker is Speaker {
   fn switch_on(self) {}
+  fn is_suspended(self) -> Bool { false }
   fn play(self, _notes: [Note], _late_ms: Int) {}
 }
 

@@ -10,6 +10,9 @@ pub port Speaker {
   // A browser allows sound only if this is called for a click or a key press.
   switch_on()
 
+  // Whether the browser is holding the sound back, or hasn't yet started it.
+  is_suspended() -> Bool
+
   // Plays one step's notes. `late_ms` is how long ago that step began.
   play(notes: [Note], late_ms: Int)
 }
@@ -35,6 +38,8 @@ action resume_audio() {
   await context.resume()
 }
 
+fn is_audio_suspended() -> Bool { @audio is some((context, _)) and context.state != :running }
+
 fn schedule(notes: [Note], late_ms: Int) {
   claim before Synth.play_step(_, played, _) { played == notes }
 
@@ -48,5 +53,6 @@ fn schedule(notes: [Note], late_ms: Int) {
 
 pub BrowserSpeaker is Speaker {
   fn switch_on(self) { start_audio() }
+  fn is_suspended(self) -> Bool { is_audio_suspended() }
   fn play(self, notes: [Note], late_ms: Int) { schedule(notes, late_ms) }
 }
