@@ -68,7 +68,8 @@ another browser, and nobody has yet judged the sound by ear.
   she expects. Each one helps her settle. "Music" is the share of their time that the rhythms spent
   that way, counted from the first sound of each.
 - Pausing or leaving the tab stops the night, so it's no silence to her. Muting affects only you.
-  So does a browser that suspends the sound while the page is showing. A pause brings that back.
+- Unless it's muted, the night also stands still while the browser suspends the sound or is slow to
+  start it, and pauses if that lasts a second. A replay waits likewise, and then stops.
 - The browser keeps your best stars for each night. A reload abandons the night in progress.
 
 ## The code

@@ -1,6 +1,6 @@
 // The page's state: which night is being played, and whether it's running.
 import ./audio/speaker { Speaker }
-import ./frame_timer { start_timer }
+import ./frame_timer { FrameTimer, start_timer }
 import ./records
 import ./rules/house { Weather }
 import ./rules/night { Move, Night }
@@ -13,6 +13,9 @@ pub type Phase = evening | playing | paused | morning
 
 // A replay waits this long before its first note, so that dragging across the graph is silent.
 const seek_delay_ms = 150
+
+// Sound that's still suspended after this long won't start by itself, and needs a click.
+const longest_start_up_ms = 1000
 
 pub var phase = Phase.evening
 pub var tonight = Night(:still, 0)
@@ -72,7 +75,7 @@ task pass_time {
 
   var timer = await start_timer()
   while @tonight.ending() is none {
-    frame_ms = await timer.next_frame()
+    frame_ms = await next_audible_frame(edit timer) else return pause()
     first_new_step = @tonight.sleeper.diary.size
     @tonight.advance(frame_ms)
     for step in first_new_step..@tonight.sleeper.diary.size { sound(step, @tonight.elapsed_ms) }
@@ -107,10 +110,26 @@ action replay(first_step: Int) {
   @playhead = first_step
   var timer = await start_timer(), position_ms = first_step * step_ms - seek_delay_ms
   for step in first_step..=@tonight.step() {
-    while position_ms < step * step_ms { position_ms += await timer.next_frame() }
+    while position_ms < step * step_ms {
+      position_ms += (await next_audible_frame(edit timer) else return)
+    }
+
     @playhead = step
     sound(step, position_ms)
   }
+}
+
+// Time stands still while the browser holds the sound back, unless the player has muted it anyway.
+// This returns the length of the next frame that counts, or none if the sound doesn't come back.
+fn next_audible_frame(edit timer: FrameTimer) -> Int? {
+  var waited_ms = 0
+  while waited_ms < longest_start_up_ms {
+    frame_ms = await timer.next_frame()
+    if @is_muted or not Speaker.is_suspended() { return frame_ms }
+    waited_ms += frame_ms
+  }
+
+  none
 }
 
 // The player is played the sleeper's own record of the step, so the two can't disagree.

@@ -36,7 +36,6 @@ const heard = await record(process.env.SITE, 40, async recorder => {
   await ringOut()
   await listen("suspended", 1200)
   times.push(time())
-  await recorder.click("Pause")
   await recorder.click("Carry on")
   await listen("back from a call", 1200)
 

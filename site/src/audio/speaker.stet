@@ -13,7 +13,8 @@ pub port Speaker {
   // Whether the browser is holding the sound back, or hasn't yet started it.
   is_suspended() -> Bool
 
-  // Plays one step's notes. `late_ms` is how long ago that step began.
+  // Plays one step's notes. `late_ms` is how long ago that step began. Don't call this while the
+  // sound is suspended, since the browser would save the notes up and play them all at once later.
   play(notes: [Note], late_ms: Int)
 }
 
@@ -44,9 +45,6 @@ fn schedule(notes: [Note], late_ms: Int) {
   claim before Synth.play_step(_, played, _) { played == notes }
 
   (context, synth) = @audio else return
-
-  // A suspended context would save the notes up, and play them all at once later.
-  if context.state != :running { return }
   start = context.current_time + F64(max(0, lead_ms - late_ms)) / 1000.0
   synth.play_step(notes, start)
 }
