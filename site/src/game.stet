@@ -22,6 +22,9 @@ pub var tonight = Night(:still, 0)
 
 pub var is_muted = false
 
+// Whether the pause is one that the browser forced, by suspending the sound.
+pub var has_lost_sound = false
+
 // The step that the morning's replay has got to.
 pub var playhead = 0
 pub live is_listening = replay.running
@@ -56,11 +59,22 @@ pub fn pause() {
   if @phase == :playing { @phase = :paused }
 }
 
+fn pause_for_sound() {
+  @has_lost_sound = true
+  pause()
+}
+
 pub fn resume() {
   claim Speaker.switch_on called
 
   Speaker.switch_on()
+  @has_lost_sound = false
   if @phase == :paused { @phase = :playing }
+}
+
+pub fn resume_muted() {
+  @is_muted = true
+  resume()
 }
 
 task pause_when_hidden {
@@ -75,7 +89,7 @@ task pass_time {
 
   var timer = await start_timer()
   while @tonight.ending() is none {
-    frame_ms = await next_audible_frame(edit timer) else return pause()
+    frame_ms = await next_audible_frame(edit timer) else return pause_for_sound()
     first_new_step = @tonight.sleeper.diary.size
     @tonight.advance(frame_ms)
     for step in first_new_step..@tonight.sleeper.diary.size { sound(step, @tonight.elapsed_ms) }

@@ -121,6 +121,32 @@ test "however the sound comes and goes, a night and its replay are heard to the 
   }
 }
 
+// A browser that has nothing to play through never starts its sound.
+data DeadSpeaker {}
+
+DeadSpeaker is Speaker {
+  fn switch_on(self) {}
+  fn is_suspended(self) -> Bool { true }
+  fn play(self, _notes: [Note], _late_ms: Int) {}
+}
+
+test "if the sound never starts, the page says so and can be played muted"
+    with Speaker = DeadSpeaker {} {
+  tab = begin_night()
+  for button in ["Carry on", "Carry on muted"] {
+    wait(800ms)
+    expect tab.count(css("dialog")) == 0
+    wait(1s)
+    expect tab.is_visible("Your browser isn’t playing the sound.")
+    tab.click(button)
+  }
+
+  wait(2600ms)
+  expect tab.texts(css(".time")) == ["11:05 pm"] and played().is_empty()
+  tab.click("Pause")
+  expect tab.texts(css("dialog p, dialog button")) == ["Carry on"]
+}
+
 test "no run of random clicks breaks the page" {
   set_time_limit(120s)
   tab = begin_night()

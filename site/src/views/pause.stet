@@ -9,9 +9,13 @@ pub view PauseDialog() {
   <dialog.Dialog aria-label="Paused" on.close={game.resume()}>
     <div class="stack">
       <h2>"The house holds its breath."</h2>
+      if game.has_lost_sound { <p>"Your browser isn’t playing the sound."</p> }
       <HowTo/>
       <shortcuts.Sheet commands={keys.commands} class="wide-only"/>
-      <button class="primary" autofocus on.click={game.resume()}>"Carry on"</button>
+      <div class="row">
+        <button class="primary" autofocus on.click={game.resume()}>"Carry on"</button>
+        if game.has_lost_sound { <button on.click={game.resume_muted()}>"Carry on muted"</button> }
+      </div>
     </div>
   </dialog.Dialog>
 }
