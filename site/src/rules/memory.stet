@@ -26,6 +26,12 @@ pub fn Memory.learn(edit self, slot: Slot, heard: Mix) {
     if heard.level(source) == (old @last_bar)[slot].level(source) { 5 * gap <= 3 * gap_before }
   }
 
+  // She never overshoots, and so can't come to miss more of a sound than there ever was.
+  claim every source: Source {
+    (before, now) = ((old self).expected(slot).level(source), heard.level(source))
+    min(before, now) <= @expected(slot).level(source) <= max(before, now)
+  }
+
   // She never waits for a crash to come again, or for anything but a hum that she has heard once.
   claim every source: Source {
     if source.kind != :hum and (old @last_bar)[slot].level(source) == 0 {
