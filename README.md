@@ -11,6 +11,20 @@ The page synthesizes all of its sound. It's written in Stet, whose pages are exp
     stet test --scripts    # needs Chromium. Only the scripts listen to the sound
     stet prove
 
+## Questions for the owner
+
+- **Should she learn a sound that repeats less often than once a bar?** One that comes every other
+  bar startles her for ever. Only the player can make such a sound. A longer memory would learn it.
+- **Should one bump on a beat teach her anything?** She takes it for a louder beat, and misses it a
+  little in the next bars. She could instead wait to hear the same loudness twice.
+- **Is a second climb a second near awakening?** If she dips under the 50% line but not under 40%,
+  the line shows both peaks and only the higher has a mark and a cause, even if that's an awakening.
+  Ending a spell at 50% would mark both, and also each wobble at the line.
+- **Should she earn stars if she's awake at six?** She does, since only a third awakening loses the
+  night. "Reach the morning" could instead need her to be asleep.
+- **Should a change of chord startle her?** The player hears it and she doesn't, since she follows
+  only loudness. If she followed pitch, she'd need to learn all eight bars of the lullaby.
+
 ## How to play
 
 Pick anything in the house to tiptoe over to it. Whatever needs you has a red flag.
@@ -33,18 +47,19 @@ played muted (M). P pauses it.
 | Rule | Proved | Only tested |
 |-|-|-|
 | She's startled by the difference between what she expected and what she heard. | While she's asleep, a sound startles her exactly when it differs and isn't wholly masked. With nothing to cover it, the startle is a sixteenth of the difference squared, or half that for a hum, rounded up. A larger change is never gentler, and losing a sound is exactly as bad as gaining it. Each step is measured against what her memory expected. In each step that she's shown asleep or wakes, her unrest gains exactly that step's startles, and while she lies awake it gains nothing. So a step that's just as she expected never adds to it. | How large a partly masked startle is, how fast unrest wears off, and that stopping the clock is worse than dropping the pan. |
-| She hears the same events as the player. | Her diary records what she heard, and a step's notes are those sounds, once each and just as loud. The speaker is given only the notes of a step of her diary, and none while it's muted. Given a step, the synthesizer plays each of its notes. Beginning, resuming and listening each switch the speaker on. A move changes nothing in her by itself. | That each step is sent once and on time, and that the speaker passes it on whole. That sound comes out, and that each source is audible and grows with its loudness. |
-| She learns whatever repeats. | She learns every step, awake or asleep. Each repeat of a sound or a silence closes at least two fifths of the gap to what she expects. Hearing anything but a hum for the first time doesn't make her expect it. | That the gap is gone within nine repeats, and that she goes to bed knowing the clock. |
+| She hears the same events as the player. | Her diary records what she heard, and a step's notes are those sounds, once each and just as loud. The speaker is given only the notes of a step of her diary, and none while it's muted. Given a step, the synthesizer plays each of its notes. Beginning, resuming and listening each switch the speaker on. A move changes nothing in her by itself. | That each step is sent once and on time, that the night waits while the sound is suspended, and that the speaker passes each step on whole. That sound comes out, and that each source is audible and grows with its loudness. |
+| She learns whatever repeats. | She learns every step, awake or asleep. A sound or a silence that's just as it was a bar ago closes at least two fifths of the gap to what she expects, and nothing overshoots. Only a hum can raise what she expects at a step where it was silent a bar ago. | That the gap is gone within nine repeats, and that she goes to bed knowing the clock. |
 | A sound masks only others in its own pitch range. | Nothing in another range changes a startle. A steady sound hides any change in its range that's no louder. Nothing is wholly hidden except by a sound that she both expected and heard, and that's at least as loud. Masking never makes a startle worse. Each note's pitch is in its source's range. | Which sources are in each range, and that most of each one's energy really is there, at its lowest note and its highest. |
 | Each awakening names one cause. | She wakes exactly when her unrest reaches the limit. Each startle is put down to its own source, as a sound if there was more than she expected and as a silence if less. The one cause that's named has a share of that unrest, and no other has more. It never changes afterward. | That the oldest startles wear off first, who wins a tie, and what the page then says. |
-| Three awakenings end the night. | Each one keeps her awake for 32 steps. She gives up exactly at the third, and hears nothing after it. Otherwise she hears each step as its time comes, and the night ends after all 672. Time stops in a night that has ended. | That the report follows. |
+| Three awakenings end the night. | Each one keeps her awake for 32 steps. She gives up exactly at the third, and hears nothing after it. Otherwise she hears each step as its time comes, and the night ends after all 672. Time stops in a night that has ended. | That the report follows, and what its headline says. |
 | The graph shows every near awakening. | Every step at which she's halfway to waking or more has a mark in the same spell that's at least as high. Each mark has the unrest that she really had at its step, and the list has them all, in order. | That a spell has only one mark, the cause of a near awakening, and drawing them. |
 | The graph shows what her meter showed, and is at "awake" exactly when she is. | A step's height is 100% exactly when she's awake at that step. Otherwise it's her unrest as a share of the limit, rounded down. Her meter is the latest height, and hearing a new step changes no earlier one. The red bands' stretches are just the steps that she was awake. | That the meter and both graphs draw those heights and stretches. |
 | Each star is earned when its label says. | There's one for reaching six. With that, there's one if she was never awake, and one for 75% music or more. The share of music is counted from each rhythm's first sound, and rounded down. | Which rhythms are in the music at each step, and showing and keeping the stars. |
 
 The proofs cover calls that return, and don't rule out a panic. Those about the speaker also rely on
-Stet's experimental model of a page, and stop where the browser's audio begins. Walking, the weather
-and the controls are only tested.
+Stet's experimental model of a page, and stop where the browser's audio begins. It's also proved that
+a noise that's getting louder has room to. Otherwise walking, the weather and the controls are only
+tested.
 
 A separate model, in plain_sleeper.tests, rebuilds whole nights from the played notes alone, in each
 kind of weather. The morning's graph, causes, figures and stars are compared with it.
@@ -67,9 +82,11 @@ another browser, and nobody has yet judged the sound by ear.
 - A rhythm is in the music when it's at least two notches loud, not drowned out and close to what
   she expects. Each one helps her settle. "Music" is the share of their time that the rhythms spent
   that way, counted from the first sound of each.
+- The second half of a double click on Nudge is never a bump, if it comes within half a second.
 - Pausing or leaving the tab stops the night, so it's no silence to her. Muting affects only you.
 - Unless it's muted, the night also stands still while the browser suspends the sound or is slow to
-  start it, and pauses if that lasts a second. A replay waits likewise, and then stops.
+  start it, and pauses if that lasts a second. A replay waits likewise, and then stops. If the sound
+  never starts, the pause offers to carry on muted.
 - The browser keeps your best stars for each night. A reload abandons the night in progress.
 
 ## The code

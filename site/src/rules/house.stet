@@ -62,7 +62,8 @@ fn can_go_wrong(thing: Thing) -> Bool {
   is_in_play and not thing.is_troubled()
 }
 
-// A rhythm that was turned off starts up again. The clock keeps good time, and only ever runs down.
+// A rhythm that was turned off starts up again out of time, even the clock. While the clock is
+// going it keeps good time, and only ever runs down.
 fn House.upset(edit self, source: Source) {
   is_mild = @rng.chance(0.5)
   edit thing = @thing(source)

@@ -14,7 +14,9 @@ pub view PauseDialog() {
       <shortcuts.Sheet commands={keys.commands} class="wide-only"/>
       <div class="row">
         <button class="primary" autofocus on.click={game.resume()}>"Carry on"</button>
-        if game.has_lost_sound { <button on.click={game.resume_muted()}>"Carry on muted"</button> }
+        if game.has_lost_sound {
+          <button on.click={game.resume_muted()}>"Carry on muted"</button>
+        }
       </div>
     </div>
   </dialog.Dialog>
