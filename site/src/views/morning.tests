@@ -166,11 +166,15 @@ test "the headline counts her awakenings" {
 
 // Each lull is a number of silent steps, and a crash comes between one and the next.
 test "the headline agrees with her face and her awakenings" (lulls: List<Lull>) {
-  var ida = Sleeper(Memory.of([Mix.silence(); steps_per_bar]))
+  var steps = List<Mix>()
   for index, lull in lulls {
-    if index > 0 { ida.hear(Mix.of([(:pan, 100), (:door, 100)])) }
-    if ida.has_given_up() { break }
-    for _ in 0..lull { ida.hear(Mix.silence()) }
+    if index > 0 { steps.push(Mix.of([(:pan, 100), (:door, 100)])) }
+    steps.grow_by(lull, Mix.silence())
+  }
+
+  var ida = Sleeper(Memory.of([Mix.silence(); steps_per_bar]))
+  for heard in steps {
+    if not ida.has_given_up() { ida.hear(heard) }
   }
 
   (words, woken) = (headline(ida), ida.stirs.awakenings.size)
