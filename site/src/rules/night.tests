@@ -125,6 +125,13 @@ test "a fan that's eased up lets her sleep through a radiator that would have wo
   expect night.sleeper.stirs.awakenings.size == awakenings
 }
 
+test "in a gale that's tended slowly, a close call is marked though she doesn't settle before waking" {
+  ida = follow_advice(:gale, 2, 2500).sleeper
+  expect ida.diary[48..164].map(entry => entry.unrest).min() == 489
+  expect ida.stirs.in_order().map(stir => (time_at(stir.step), stir.unrest))
+    == [("11:30 pm", 986), ("12:42 am", 1043), ("1:10 am", 1085), ("1:39 am", 1020)]
+}
+
 // These are quicker than the page's nights, and a brisk player gets through a whole gale.
 test "in any weather and at any pace, her night follows from its notes" {
   set_time_limit(120s)

@@ -144,6 +144,28 @@ test "in frost or a gale, the report on a tended night follows from the notes th
   expect tab.count(css(".earned")) == earned
 }
 
+test "a close call that she barely comes down from is on both graphs, listed, counted and heard" {
+  set_time_limit(120s)
+  tab = begin_night(:gale)
+  tab.set_frame_rate(5)
+  wait(4800ms)
+  tend(tab, 25)
+
+  // She was 84% awake at step 51, dipped under the line but not under 40%, and woke at step 110.
+  unrest = sleep_through(played()).unrest
+  expect unrest[51] == 842 and 400 <= (try unrest[51..110].min()) < 500 and unrest[110] == 1062
+  close_call = css(".mark:not(.awakening)")
+  tip = "11:31 pm: an unexpected knock from the radiator"
+  expect tab.texts(css(".mark")) == ["1", "2"] and tab.attribute(close_call, "data-tip") == tip
+
+  neglect(tab)
+  expect tab.attribute(close_call, "data-tip") == tip
+  expect tab.texts(css(".stirs small"))[..2] == ["11:31 pm, 84% awake", "12:08 am, 100% awake"]
+  expect tab.texts(css("dd"))[..2] == ["3", "1"]
+  tab.click("Hear it: 11:31 pm")
+  expect text_of(tab, ".playhead-time") == "11:16 pm"
+}
+
 // A night takes seconds to play, so the keys are drawn from a few seeds.
 test "in any weather, the report on a night of random keys follows from the notes that were played" {
   set_time_limit(120s)
