@@ -38,7 +38,8 @@ pub fn sleep_through(played: [List<Note>]) -> Outcome {
       spell.push(Peak { step, unrest: blame.size, cause: commonest(blame) })
     }
 
-    if blame.size < 400 or step == steps.size - 1 {
+    is_close_call = spell.any(peak => peak.unrest >= 700)
+    if blame.size < 400 or (is_close_call and blame.size < 500) or step == steps.size - 1 {
       if spell.max_by(peak => peak.unrest) is some(top) { outcome.peaks.push(top) }
       spell.clear()
     }

@@ -18,7 +18,7 @@ pub fn Stir.is_awakening(self) -> Bool { @unrest >= waking_unrest }
 
 pub type Stirs {
   pub readonly awakenings: List<Stir>,
-  past_near_awakenings: List<Stir>,
+  pub readonly past_near_awakenings: List<Stir>,
   // The stir that she hasn't yet settled from, which could still end either way.
   pub readonly current: Stir?,
 }
@@ -56,6 +56,19 @@ pub fn Stirs.note(edit self, step: Int, unrest: Unrest) {
 
   claim @follows(old self, step, unrest.total)
 
+  // A near awakening is over just when she sinks under its spell's floor.
+  claim @past_near_awakenings
+    == if old @current is some(worst) and unrest.total < spell_floor(worst.unrest) {
+      old @past_near_awakenings + [worst]
+    } else {
+      old @past_near_awakenings
+    }
+
+  // Only this step can gain a mark, and only one.
+  claim every other: Int {
+    @marks_at(other) <= (old self).marks_at(other) + (if other == step { 1 } else { 0 })
+  }
+
   if unrest.total < settled_unrest {
     if @current.take() is some(worst) { @past_near_awakenings.push(worst) }
     return
@@ -73,6 +86,13 @@ pub fn Stirs.note(edit self, step: Int, unrest: Unrest) {
 
 pub spec fn Stirs.all(self) -> [Stir] {
   @past_near_awakenings + @awakenings + if @current is some(stir) { [stir] } else { [] }
+}
+
+pub spec fn Stirs.marks_at(self, step: Int) -> Int { @all().count(stir => stir.step == step) }
+
+// A spell with this peak lasts for as long as her unrest is at least this much.
+pub spec fn spell_floor(peak: Int) -> Int {
+  if peak >= 700 { 500 } else { 400 }
 }
 
 // No stir has been lost unless this step is a higher peak of the same spell, and if she's half
