@@ -17,9 +17,6 @@ The page synthesizes all of its sound. It's written in Stet, whose pages are exp
   bar startles her for ever. Only the player can make such a sound. A longer memory would learn it.
 - **Should one bump on a beat teach her anything?** She takes it for a louder beat, and misses it a
   little in the next bars. She could instead wait to hear the same loudness twice.
-- **Is a second climb a second near awakening?** If she dips under the 50% line but not under 40%,
-  the line shows both peaks and only the higher has a mark and a cause, even if that's an awakening.
-  Ending a spell at 50% would mark both, and also each wobble at the line.
 - **Should she earn stars if she's awake at six?** She does, since only a third awakening loses the
   night. "Reach the morning" could instead need her to be asleep.
 - **Should a change of chord startle her?** The player hears it and she doesn't, since she follows
@@ -52,7 +49,7 @@ played muted (M). P pauses it.
 | A sound masks only others in its own pitch range. | Nothing in another range changes a startle. A steady sound hides any change in its range that's no louder. Nothing is wholly hidden except by a sound that she both expected and heard, and that's at least as loud. Masking never makes a startle worse. Each note's pitch is in its source's range. | Which sources are in each range, and that most of each one's energy really is there, at its lowest note and its highest. |
 | Each awakening names one cause. | She wakes exactly when her unrest reaches the limit. Each startle is put down to its own source, as a sound if there was more than she expected and as a silence if less. The one cause that's named has a share of that unrest, and no other has more. It never changes afterward. | That the oldest startles wear off first, who wins a tie, and what the page then says. |
 | Three awakenings end the night. | Each one keeps her awake for 32 steps. She gives up exactly at the third, and hears nothing after it. Otherwise she hears each step as its time comes, and the night ends after all 672. Time stops in a night that has ended. | That the report follows, and what its headline says. |
-| The graph shows every near awakening. | Every step at which she's halfway to waking or more has a mark in the same spell that's at least as high. Each mark has the unrest that she really had at its step, and the list has them all, in order. | That a spell has only one mark, the cause of a near awakening, and drawing them. |
+| The graph shows every near awakening. | Every step at which she's halfway to waking or more has a mark in the same spell that's at least as high, and no spell has two. So each unbroken stretch in which her unrest is 50% or more, and reaches 70%, has exactly one mark, at its peak. Each mark has the unrest that she really had at its step, and the list has them all, in order. | The cause of a near awakening, which of two equal peaks is marked, and drawing the marks. |
 | The graph shows what her meter showed, and is at "awake" exactly when she is. | A step's height is 100% exactly when she's awake at that step. Otherwise it's her unrest as a share of the limit, rounded down. Her meter is the latest height, and hearing a new step changes no earlier one. The red bands' stretches are just the steps that she was awake. | That the meter and both graphs draw those heights and stretches. |
 | Each star is earned when its label says. | There's one for reaching six. With that, there's one if she was never awake, and one for 75% music or more. The share of music is counted from each rhythm's first sound, and rounded down. | Which rhythms are in the music at each step, and showing and keeping the stars. |
 
@@ -78,7 +75,10 @@ another browser, and nobody has yet judged the sound by ear.
 - Only the familiar part of a sound masks another. She takes to a hum faster than to a rhythm.
 - After waking she lies listening for four bars, and can't be woken again in that time. The
   graph fills that stretch in red, up to the last step that she's awake.
-- A near awakening starts at 50% of the way to waking, ends below 40% and is marked at its peak.
+- A spell of unrest starts at 50% of the way to waking, and ends below 40%. Once its peak is 70% or
+  more, it ends below 50%. It's marked at its peak, as an awakening or else as a near one.
+- Waking clears her unrest, and so ends a spell. A crash just as she drops off again starts a new
+  one with its own mark, even though the graph's line hasn't come down in between.
 - A rhythm is in the music when it's at least two notches loud, not drowned out and close to what
   she expects. Each one helps her settle. "Music" is the share of their time that the rhythms spent
   that way, counted from the first sound of each.

@@ -7,6 +7,9 @@ pub const stirring_unrest = 500
 // A stir isn't over until her unrest is below this, so that hovering at the line counts only once.
 const settled_unrest = 400
 
+// A stir that gets this high is over as soon as she's under the line, so it always keeps its mark.
+const close_call_unrest = 700
+
 pub const max_awakenings = 3
 
 pub fn percent_awake(unrest: Int) -> Int { min(100, 100 * unrest / waking_unrest) }
@@ -15,6 +18,10 @@ pub fn percent_awake(unrest: Int) -> Int { min(100, 100 * unrest / waking_unrest
 pub data Stir { key step: Int, unrest: Int, cause: Cause }
 
 pub fn Stir.is_awakening(self) -> Bool { @unrest >= waking_unrest }
+
+fn Stir.is_over_at(self, unrest: Int) -> Bool {
+  unrest < if @unrest >= close_call_unrest { stirring_unrest } else { settled_unrest }
+}
 
 pub type Stirs {
   pub readonly awakenings: List<Stir>,
@@ -69,17 +76,19 @@ pub fn Stirs.note(edit self, step: Int, unrest: Unrest) {
     @marks_at(other) <= (old self).marks_at(other) + (if other == step { 1 } else { 0 })
   }
 
-  if unrest.total < settled_unrest {
-    if @current.take() is some(worst) { @past_near_awakenings.push(worst) }
-    return
+  if @current is some(worst) and worst.is_over_at(unrest.total) {
+    @past_near_awakenings.push(worst)
+    @current = none
   }
+
+  if unrest.total < stirring_unrest { return }
 
   cause = unrest.main_cause() else panic("all unrest has a cause")
   now = Stir { step, unrest: unrest.total, cause }
   if now.is_awakening() {
     @awakenings.push(now)
     @current = none
-  } else if now.unrest >= stirring_unrest and now.unrest > (@current?.unrest else 0) {
+  } else if now.unrest > (@current?.unrest else 0) {
     @current = now
   }
 }

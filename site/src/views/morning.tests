@@ -126,7 +126,7 @@ test "in frost or a gale, the report on a tended night follows from the notes th
   set_time_limit(120s)
 
   // One click on each pulse is enough for the frost, but too slow for the gale.
-  (weather, rhythms, awakenings, peaks) = each((Weather.frost, 7, 0, 2), (Weather.gale, 8, 3, 3))
+  (weather, rhythms, awakenings, peaks) = each((Weather.frost, 7, 0, 2), (Weather.gale, 8, 3, 4))
   tab = begin_night(weather)
   tend(tab, 172)
 
