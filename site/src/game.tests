@@ -147,6 +147,23 @@ test "if the sound never starts, the page says so and can be played muted"
   expect tab.texts(css("dialog p, dialog button")) == ["Carry on"]
 }
 
+test "P carries on from a pause for lost sound, and M first lets the night go on without it"
+    with Speaker = DeadSpeaker {} {
+  tab = begin_night()
+  wait(2s)
+  tab.press("p")
+  expect tab.count(css("dialog")) == 0 and Speaker.switch_on.calls.size == 2
+
+  wait(2s)
+  tab.press("m")
+  expect tab.is_visible("Your browser isn’t playing the sound.")
+  tab.press("p")
+  wait(2600ms)
+  expect tab.texts(css(".time")) == ["11:05 pm"] and played().is_empty()
+  tab.press("p")
+  expect tab.texts(css("dialog p, dialog button")) == ["Carry on"]
+}
+
 test "no run of random clicks breaks the page" {
   set_time_limit(120s)
   tab = begin_night()
