@@ -1,3 +1,4 @@
+import random
 import test_tabs { BrowserTab, css, role, wait }
 import ./audio/speaker { Speaker }
 import ./playing { QuietSpeaker, begin_night, meter, neglect, played, text_of }
@@ -124,6 +125,61 @@ test "M mutes and unmutes the morning's replay, which goes on" {
   tab.press("m")
   wait(900ms)
   expect played()[night.size..] == night[..3] + night[6..9]
+}
+
+// A page takes a while to open, so the keys are drawn from a few seeds.
+test "whichever keys are pressed or held, P and M work both ways and a pause holds all else still" {
+  set_time_limit(120s)
+  var rng = random.new(each(0..4))
+  tab = begin_night()
+  tab.set_frame_rate(5)
+  tab.click("Radiator")
+  wait(2400ms)
+  tab.press("p")
+  var should_pause = true, should_mute = false
+  for _ in 0..30 {
+    key = try rng.choice(["p", "p", "m", "n", "h", "left", "right", "down", "up", "space", "x"])
+    (was_paused, before) = (should_pause, night_on_show(tab))
+    tab.key_down(key)
+    for _ in 0..rng.below(3) { tab.key_repeat(key) }
+    tab.key_up(key)
+
+    if key == "m" { should_mute = not should_mute }
+    if key == "p" { should_pause = not should_pause }
+
+    // Space presses "Carry on", which has the focus.
+    if key == "space" { should_pause = false }
+    expect is_paused(tab) == should_pause and is_muted(tab) == should_mute
+    if was_paused { expect night_on_show(tab) == before }
+
+    wait(800ms)
+    expect (night_on_show(tab) == before) == should_pause
+  }
+}
+
+// Her graph, the ghost's place and errand, and the state of each thing.
+fn night_on_show(tab: BrowserTab) -> List<Text?> {
+  [
+    tab.attribute(css(".graph polyline"), "points"),
+    tab.attribute(css("g.ghost"), "transform"),
+    text_of(tab, ".board"),
+    "{tab.count(css(".notch.lit"))}",
+  ]
+}
+
+test "on the report only M is a shortcut, so the other keys still work its controls" {
+  tab = begin_night()
+  neglect(tab)
+  for shortcut in Shortcut.all {
+    was_muted = is_muted(tab)
+    tab.press(shortcut.keys)
+    expect (is_muted(tab) != was_muted) == (shortcut.keys == "m")
+  }
+
+  tab.press_in("Listen from", "left")
+  expect tab.value("Listen from") == "143"
+  tab.press_in("Stop listening", "space")
+  expect tab.is_visible("Listen to the night")
 }
 
 fn is_paused(tab: BrowserTab) -> Bool { tab.count(css("dialog")) == 1 }
