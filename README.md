@@ -37,7 +37,8 @@ Pick anything in the house to tiptoe over to it. Whatever needs you has a red fl
 
 The radio covers high sounds, the fan middle ones and the furnace low ones, but each drowns the
 music in its range too. "In her ear" shows what she expected and what she heard, so the game can be
-played muted (M). P pauses it.
+played muted (M). P pauses it, and carries on from any pause. M also works during a pause and on
+the morning's report.
 
 ## The rules, and how they're checked
 
@@ -83,7 +84,9 @@ another browser, and nobody has yet judged the sound by ear.
   she expects. Each one helps her settle. "Music" is the share of their time that the rhythms spent
   that way, counted from the first sound of each.
 - The second half of a double click on Nudge is never a bump, if it comes within half a second.
-- Pausing or leaving the tab stops the night, so it's no silence to her. Muting affects only you.
+- Pausing or leaving the tab stops the night, so it's no silence to her. No key moves the ghost or
+  tends anything during a pause. A shortcut's key that's held down counts once.
+- Muting affects only you, and ends neither a pause nor a replay. Notes that have begun ring out.
 - Unless it's muted, the night also stands still while the browser suspends the sound or is slow to
   start it, and pauses if that lasts a second. A replay waits likewise, and then stops. If the sound
   never starts, the pause offers to carry on muted.

@@ -1,6 +1,6 @@
 // Playing by the keyboard.
 import widgets/shortcuts { Command, Keys, Listener }
-import ./game
+import ./game { Phase }
 import ./rules/advice { most_urgent }
 import ./rules/floor_plan { destinations }
 import ./rules/sounds { Source }
@@ -14,21 +14,28 @@ pub table Shortcut | label: Str                   | keys: Keys {
   louder           | "Louder"                     | "up"
   act              | "Nudge, catch or keep going" | "space"
   stop             | "Stop it"                    | "x"
-  pause            | "Pause"                      | "p"
+  pause            | "Pause or carry on"          | "p"
   mute             | "Mute"                       | "m"
 }
 
 pub const commands = Shortcut.all[..].map(id => Command { id, label: id.label, keys: id.keys })
 
+// A key that doesn't work in a phase is left to the browser, for the buttons and the slider.
+table works_in(shortcut: Shortcut, phase: Phase) -> Bool {
+  _      | :playing            => true
+  :pause | :paused             => true
+  :mute  | :paused or :morning => true
+  _      | _                   => false
+}
+
 var listener = Listener()
 
 pub fn press(event: KeyEvent) {
-  if game.phase != :playing { return }
-  if shortcut_for(event, edit @listener) is some(shortcut) { run(shortcut) }
+  if shortcut_for(event, game.phase, edit @listener) is some(shortcut) { run(shortcut) }
 }
 
-fn shortcut_for(event: KeyEvent, edit keyboard: Listener) -> Shortcut? {
-  shortcut = keyboard.press(event, commands)
+fn shortcut_for(event: KeyEvent, phase: Phase, edit keyboard: Listener) -> Shortcut? {
+  shortcut = keyboard.press(event, commands.filter(command => works_in(command.id, phase)))
 
   // A key that's held down would otherwise slam a sound from one end of its dial to the other.
   if event.repeat { none } else { shortcut }
@@ -46,7 +53,7 @@ fn run(shortcut: Shortcut) {
     :louder => game.make(:louder)
     :act => game.make(if game.tonight.allows(:rescue) { :rescue } else { :nudge })
     :stop => game.make(:stop)
-    :pause => game.pause()
+    :pause => if game.phase == :paused { game.resume() } else { game.pause() }
     :mute => game.toggle_mute()
   }
 }

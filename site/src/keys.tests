@@ -38,8 +38,8 @@ test "Space nudges, and doesn't also press the button that was last clicked" {
 
 test "a key that's held down counts once" {
   var keyboard = Listener()
-  expect shortcut_for(KeyEvent { key: "ArrowDown" }, edit keyboard) == :softer
-  expect shortcut_for(KeyEvent { key: "ArrowDown", repeat: true }, edit keyboard) is none
+  expect shortcut_for(KeyEvent { key: "ArrowDown" }, :playing, edit keyboard) == :softer
+  expect shortcut_for(KeyEvent { key: "ArrowDown", repeat: true }, :playing, edit keyboard) is none
 }
 
 test "during the night, Tab reaches a mark on the graph and shows its time and cause" {

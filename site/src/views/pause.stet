@@ -6,7 +6,8 @@ import ../keys
 import ./evening { HowTo }
 
 pub view PauseDialog() {
-  <dialog.Dialog aria-label="Paused" on.close={game.resume()}>
+  // A key that's pressed in a dialog doesn't reach the page's own handler.
+  <dialog.Dialog aria-label="Paused" on.close={game.resume()} on.keydown={keys.press(event)}>
     <div class="stack">
       <h2>"The house holds its breath."</h2>
       if game.has_lost_sound { <p>"Your browser isn’t playing the sound."</p> }
