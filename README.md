@@ -84,6 +84,7 @@ another browser, and nobody has yet judged the sound by ear.
   she expects. Each one helps her settle. "Music" is the share of their time that the rhythms spent
   that way, counted from the first sound of each.
 - The second half of a double click on Nudge is never a bump, if it comes within half a second.
+  Each pulse puts only one of a thing's beats right, but a nudge of another thing always counts.
 - Pausing or leaving the tab stops the night, so it's no silence to her. No key moves the ghost or
   tends anything during a pause. A shortcut's key that's held down counts once.
 - Muting affects only you, and ends neither a pause nor a replay. Notes that have begun ring out.

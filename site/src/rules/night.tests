@@ -45,6 +45,30 @@ test "a miss that comes too late to be half of a double click is a bump" {
   expect night.last_nudge?.is_on_time == false
 }
 
+// The player is at the rocking chair, this far into a pulse. It and the chime are out of time.
+fn between_chair_and_chime(ms: Size) -> Night {
+  var night = Night(:still, 1)
+  night.make(:go_to(:rocker))
+  night.advance(3600 + ms)
+  for source in [Source.rocker, Source.chime] { night.house.thing(source).act_up(5) }
+  night
+}
+
+fn Night.hurry_to_chime(edit self, ms: Size) {
+  @make(:go_to(:chime))
+  @make(:hurry)
+  @advance(ms)
+}
+
+test "the chair and the chime can both be nudged on one pulse" {
+  var night = between_chair_and_chime(1050)
+  expect night.house.thing(:rocker).strays == 2 and night.house.thing(:chime).strays == 3
+  night.make(:nudge)
+  night.hurry_to_chime(400)
+  night.make(:nudge)
+  expect night.house.thing(:rocker).strays == 1 and night.house.thing(:chime).strays == 2
+}
+
 type PulseMs = Int where 0 <= it < 1200
 type ClickGapMs = Int where 0 <= it <= 500
 
@@ -63,6 +87,21 @@ test "a double click's second half is never a bump" (first_ms: PulseMs, gap_ms: 
 
   // Unless it was the second half that did so, the house is just as one click would have left it.
   if was_on_pulse or not once.is_on_pulse() { expect twice.house.things == once.house.things }
+}
+
+// Hurrying from the chair to the chime takes 313 ms.
+type DashMs = Int where 320 <= it <= 600
+
+test "nudging one thing doesn't change a nudge of the next" (first_ms: PulseMs, dash_ms: DashMs) {
+  var chime_only = between_chair_and_chime(first_ms)
+  var both = copy chime_only
+  both.make(:nudge)
+  both.hurry_to_chime(dash_ms)
+  both.make(:nudge)
+  chime_only.hurry_to_chime(dash_ms)
+  chime_only.make(:nudge)
+  expect chime_only.last_nudge?.source == :chime
+  expect both.house.thing(:chime) == chime_only.house.thing(:chime)
 }
 
 test "a nudge off the pulse makes a noise" {
