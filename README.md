@@ -11,17 +11,6 @@ The page synthesizes all of its sound. It's written in Stet, whose pages are exp
     stet test --scripts    # needs Chromium. Only the scripts listen to the sound
     stet prove
 
-## Questions for the owner
-
-- **Should she learn a sound that repeats less often than once a bar?** One that comes every other
-  bar startles her for ever. Only the player can make such a sound. A longer memory would learn it.
-- **Should one bump on a beat teach her anything?** She takes it for a louder beat, and misses it a
-  little in the next bars. She could instead wait to hear the same loudness twice.
-- **Should she earn stars if she's awake at six?** She does, since only a third awakening loses the
-  night. "Reach the morning" could instead need her to be asleep.
-- **Should a change of chord startle her?** The player hears it and she doesn't, since she follows
-  only loudness. If she followed pitch, she'd need to learn all eight bars of the lullaby.
-
 ## How to play
 
 Pick anything in the house to tiptoe over to it. Whatever needs you has a red flag.
@@ -71,6 +60,8 @@ another browser, and nobody has yet judged the sound by ear.
 
 - She expects a loudness from each thing at each of a bar's eight steps. She doesn't follow the
   melody, so the lullaby's changes of chord don't startle her.
+- She doesn't learn a sound that comes less often than once a bar, so it goes on startling her.
+- One bump on a beat raises what she expects there, and she misses it a little in the next bars.
 - The pitch ranges meet at middle C, and two octaves above it. A sound's overtones and noise spill
   over those edges, but it masks and is masked only in its own range.
 - Only the familiar part of a sound masks another. She takes to a hum faster than to a rhythm.
@@ -83,6 +74,7 @@ another browser, and nobody has yet judged the sound by ear.
 - A rhythm is in the music when it's at least two notches loud, not drowned out and close to what
   she expects. Each one helps her settle. "Music" is the share of their time that the rhythms spent
   that way, counted from the first sound of each.
+- She earns her stars even if she's awake at six, since only a third awakening loses the night.
 - The second half of a double click on Nudge is never a bump, if it comes within half a second.
   Each pulse puts only one of a thing's beats right, but a nudge of another thing always counts.
 - Pausing or leaving the tab stops the night, so it's no silence to her. No key moves the ghost or
