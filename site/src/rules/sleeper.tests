@@ -62,6 +62,15 @@ test "a crash startles her in the first step that she's asleep again" {
   expect sleeper.wakefulness() == 62 and sleeper.mood() == :stirring
 }
 
+test "a close call just as she drops off has its own mark, though the line never came down" {
+  var sleeper = used_to([])
+  sleeper.hear(Mix.of([(:pan, 100), (:door, 100)]))
+  for _ in 0..31 { sleeper.hear(Mix.silence()) }
+  sleeper.hear(Mix.of([(:vase, 100), (:tap, 40)]))
+  expect sleeper.diary.all(entry => entry.wakefulness() >= 70)
+  expect sleeper.stirs.in_order().map(stir => (stir.step, stir.unrest)) == [(0, 1250), (32, 725)]
+}
+
 test "a faint rhythm, a masked one and a hum aren't part of the music" {
   sounds: List<(Source, Loudness)> = [(:clock, 10), (:radiator, 30), (:fan, 30), (:fridge, 20)]
   var sleeper = used_to(sounds)
