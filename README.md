@@ -29,6 +29,23 @@ music in its range too. "In her ear" shows what she expected and what she heard,
 played muted (M). P pauses it, and carries on from any pause. M also works during a pause and on
 the morning's report.
 
+### With the windows open
+
+"Open the windows", on the first screen, adds three visitors to any night. They come once each, in
+an order that's drawn for the night, at 12:30, 2:30 and 4:30 am, and stay for 40 minutes.
+
+| Visitor | Its call | Range | Covered by |
+|-|-|-|-|
+| Owl | hoot | high | radio |
+| Dog | bark | middle | fan |
+| Train | clank | low | furnace |
+
+A visitor calls on four steps of each bar, drawn afresh, four notches loud. She hears it as she does
+a rhythm, but it can't be tended and is never part of the music. It's announced 40 minutes ahead,
+and picking it takes you to its hum, which is "needed" until it's at four notches. The hum drowns
+the music in its range, so lower it afterward, or make the rhythms louder than it. The graphs shade
+each visit, and the morning says how many of its calls startled her.
+
 ## The rules, and how they're checked
 
 | Rule | Proved | Only tested |
@@ -83,7 +100,8 @@ another browser, and nobody has yet judged the sound by ear.
 - Unless it's muted, the night also stands still while the browser suspends the sound or is slow to
   start it, and pauses if that lasts a second. A replay waits likewise, and then stops. If the sound
   never starts, the pause offers to carry on muted.
-- The browser keeps your best stars for each night. A reload abandons the night in progress.
+- The browser keeps your best stars for each night, with the windows shut and with them open. A
+  reload abandons the night in progress, and shuts the windows.
 
 ## The code
 
