@@ -59,7 +59,7 @@ async function playEverySound(recorder) {
 const copy = mkdtempSync(join(tmpdir(), "almost-asleep-"))
 let takes
 try {
-  takes = await record(buildSoundCheck(copy), 460, playEverySound)
+  takes = await record(buildSoundCheck(copy), 550, playEverySound)
 } finally {
   rmSync(copy, { recursive: true })
 }
@@ -71,7 +71,7 @@ function check(holds, take, fault) {
 
 const everything = takes.pop()
 const sources = new Set(takes.map(take => take.source))
-assert.deepEqual([sources.size, takes.length], [15, 150])
+assert.deepEqual([sources.size, takes.length], [18, 180])
 
 for (const take of takes) {
   const percent = part => Math.floor(100 * take.energies[part] / take.energy)
@@ -95,6 +95,11 @@ for (const take of takes) {
     const isSweeter = take.energies.inTune / take.energy > sudden.energies.inTune / sudden.energy
     check(percent("inTune") >= 50, take, `only ${percent("inTune")}% of it is in tune`)
     check(isSweeter, take, "it's no sweeter than a sudden one")
+  }
+
+  // She never gets to know a visitor, so even a sudden call is a note of the lullaby.
+  if (take.kind === "visitor") {
+    check(percent("inTune") >= 40, take, `only ${percent("inTune")}% of it is in tune`)
   }
 }
 

@@ -9,9 +9,6 @@ import ./timbres { Noise, noise_of, tone_of }
 
 const noise_seconds = 3.0
 
-// A sound that she didn't expect at all is a dull thud of this many seconds.
-const shortest_ring = 0.12
-
 // This share of the noise stays in even a familiar sound, so that a clock is still a clock.
 const least_noise = 0.3
 
@@ -69,12 +66,12 @@ fn Synth.play(self, note: Note, start: F64) {
 
 fn Synth.play_tone(self, note: Note, start: F64, output: AudioNode) {
   tone = tone_of(note.source)
-  ring = shortest_ring + tone.ring * note.sweetness()
+  ring = tone.shortest_ring + tone.ring * note.sweetness()
   for (multiple, gain) in [(1.0, tone.gain), (tone.overtone, tone.gain * tone.overtone_gain)] {
     frequency = note.frequency() * multiple
     wave = OscillatorNode(@context)
     wave.frequency.set_value_at_time(note.bent_frequency(tone.bend) * multiple, start)
-    wave.frequency.exponential_ramp_to_value_at_time(frequency, start + 0.04)
+    wave.frequency.exponential_ramp_to_value_at_time(frequency, start + tone.slide)
 
     (envelope, end) = @envelope(note, start, gain, tone.attack, ring / multiple.sqrt())
     wave.connect(envelope)

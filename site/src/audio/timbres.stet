@@ -2,9 +2,10 @@
 import ../rules/sounds { Source }
 
 // Times are in seconds. A tone slides into tune from `bend` times its frequency, and has one
-// overtone, at `overtone` times its frequency.
+// overtone, at `overtone` times its frequency. If she didn't expect it at all, it rings only for
+// `shortest_ring`. That's a dull thud, except for a visitor, whom she never gets to know.
 pub table Tone | gain: F64 | attack: F64 | ring: F64 | bend: F64 | overtone: F64
-    | overtone_gain: F64 {
+    | overtone_gain: F64 | slide: F64 = 0.04 | shortest_ring: F64 = 0.12 {
   tick    | 0.07 | 0.002 | 0.25 | 1.0  | 2.0  | 0.15
   droplet | 0.2  | 0.004 | 1.2  | 0.75 | 2.0  | 0.1
   bell    | 0.14 | 0.003 | 2.6  | 1.0  | 2.76 | 0.2
@@ -15,6 +16,9 @@ pub table Tone | gain: F64 | attack: F64 | ring: F64 | bend: F64 | overtone: F64
   bass    | 0.6  | 0.02  | 1.8  | 1.0  | 2.0  | 0.7
   drum    | 0.55 | 0.006 | 0.7  | 1.4  | 2.0  | 0.3
   breath  | 0.06 | 0.3   | 0.3  | 1.0  | 2.0  | 0.0
+  hoot    | 0.2  | 0.09  | 0.4  | 0.94 | 2.0  | 0.02 | 0.06 | 0.9
+  bark    | 0.7  | 0.025 | 0.2  | 1.35 | 2.0  | 0.5  | 0.04 | 0.6
+  clank   | 0.7  | 0.002 | 0.5  | 1.0  | 2.76 | 0.6  | 0.04 | 0.7
 }
 
 // Noise is filtered to a band around `center`, in hertz, which a higher `resonance` narrows. With a
@@ -32,6 +36,9 @@ pub table tone_of(source: Source) -> Tone {
   :fridge                    => :bass
   :pipe or :door             => :drum
   :radio or :fan or :furnace => :breath
+  :owl                       => :hoot
+  :dog                       => :bark
+  :train                     => :clank
 }
 
 pub table noise_of(source: Source) -> Noise {
@@ -50,4 +57,7 @@ pub table noise_of(source: Source) -> Noise {
   :pipe     => Noise { center: 180.0, resonance: 3.0, length: 0.3, gain: 0.9 }
   :furnace  => Noise { center: 130.0, resonance: 1.8, length: 0.6, gain: 0.3 }
   :door     => Noise { center: 140.0, resonance: 1.2, length: 0.6, gain: 0.9 }
+  :owl      => Noise { center: 1400.0, resonance: 5.0, length: 0.5, gain: 0.06 }
+  :dog      => Noise { center: 620.0, resonance: 2.5, length: 0.3, gain: 0.35, rattle: 130.0 }
+  :train    => Noise { center: 230.0, resonance: 9.0, length: 0.6, gain: 0.5, rattle: 9.0 }
 }

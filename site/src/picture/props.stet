@@ -23,7 +23,7 @@ pub view Prop(thing: Thing, is_sounding: Bool) {
       :pipe => <Pipe/>
       :furnace => <Furnace/>
       :door => <Door/>
-      :floor => {}
+      :floor | :owl | :dog | :train => {}
     }
   </g>
 }

@@ -37,6 +37,9 @@ table placement(source: Source) -> (Story, F64) {
   :furnace  => (:cellar, 260.0)
   :pipe     => (:cellar, 585.0)
   :door     => (:cellar, 725.0)
+  :owl      => (:attic, 36.0)
+  :dog      => (:downstairs, 866.0)
+  :train    => (:downstairs, 34.0)
 }
 
 pub fn spot_of(source: Source) -> Spot {
@@ -52,7 +55,7 @@ fn spot_beside(source: Source) -> Spot {
 
 // What the player can walk to, from the top left of the house to the bottom right.
 pub const destinations: List<Source> = Source.all
-  .filter(source => source != :floor)
+  .filter(source => source != :floor and source.kind != :visitor)
   .sorted_by(source => (spot_of(source).y, spot_of(source).x))
 
 pub type Walker {

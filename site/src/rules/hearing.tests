@@ -43,7 +43,26 @@ test "the radio covers just the high sounds, the fan the middle ones and the fur
     )
   )
 
-  expect covered[0] == [:clock, :tap, :chime, :vase]
-  expect covered[1] == [:radiator, :shutter, :rocker, :pan, :floor]
-  expect covered[2] == [:fridge, :pipe, :door]
+  expect covered[0] == [:clock, :tap, :chime, :vase, :owl]
+  expect covered[1] == [:radiator, :shutter, :rocker, :pan, :floor, :dog]
+  expect covered[2] == [:fridge, :pipe, :door, :train]
+}
+
+test "the dog's first bark startles her less as the fan is raised, and not at all at four notches" {
+  (level, startle) = each((0, 100), (20, 75), (30, 44), (40, 0))
+  expect beat([(:fan, level)], [(:fan, level), (:dog, 40)]).startle(:dog) == startle
+}
+
+test "the radio and the furnace don't cover the dog" {
+  hums: List<(Source, Loudness)> = [(:radio, 50), (:furnace, 50)]
+  expect beat(hums, hums + [(:dog, 40)]).startle(:dog) == 100
+}
+
+test "a fan that starts at the very step of a bark only adds to it" {
+  both = beat([], [(:fan, 40), (:dog, 40)])
+  expect both.startle(:dog) == 100 and both.startle(:fan) == 50
+}
+
+test "a bark that she expects masks a softer knock" {
+  expect beat([(:dog, 30)], [(:dog, 40), (:radiator, 30)]).startle(:radiator) == 0
 }

@@ -25,7 +25,8 @@ pub type House { pub readonly weather: Weather, pub readonly things: List<Thing>
 
 // At bedtime only the clock is going.
 pub fn House.new(weather: Weather, seed: Int) -> House {
-  things = Source.all[..].map(source => Thing(source, level: if source == :clock { 60 } else { 0 }))
+  indoors = Source.all.filter(source => source.kind != :visitor)
+  things = indoors.map(source => Thing(source, level: if source == :clock { 60 } else { 0 }))
   House { weather, things, rng: random.new(seed) }
 }
 
@@ -57,6 +58,7 @@ fn can_go_wrong(thing: Thing) -> Bool {
     :rhythm => not thing.is_dormant
     :hum => thing.is_on()
     :accident => thing.source != :floor
+    :visitor => false
   }
 
   is_in_play and not thing.is_troubled()

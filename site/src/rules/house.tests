@@ -33,3 +33,10 @@ test "nothing falls or stops without its full warning" (weather: Weather, seed: 
     }
   }
 }
+
+test "the house has a thing for each source but the visitors" {
+  house = House(:still, 1)
+  source = each(Source.all)
+  expect house.things.any(thing => thing.source == source) == (source.kind != :visitor)
+  if source.kind != :visitor { expect house.thing(source).source == source }
+}

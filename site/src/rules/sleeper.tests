@@ -83,3 +83,23 @@ test "each voice helps her to settle" {
   sleeper.hear_bars(1, [(:clock, 30), (:fridge, 30), (:radiator, 40)])
   expect sleeper.diary[1].unrest == 91
 }
+
+test "she learns a bark that comes twice on one step, and then misses it" {
+  var sleeper = used_to([])
+  for step in 0..=19 {
+    sleeper.hear(Mix.of(if step is 3 | 11 { [(:dog, 40)] } else { [] }))
+  }
+
+  expect [3, 11, 19].map(step => Int(sleeper.diary[step].beat.startle(:dog))) == [100, 100, 16]
+
+  missing = Cause { source: :dog, change: :silence }
+  expect sleeper.unrest.owed_to(missing) == 16
+  expect missing.describe() == "the missing bark of the dog"
+}
+
+test "a visitor is no part of the music, even if she knows its calls by heart" {
+  sounds: List<(Source, Loudness)> = [(:owl, 40), (:dog, 40), (:train, 40), (:clock, 60)]
+  var sleeper = used_to(sounds)
+  sleeper.hear_bars(2, sounds)
+  expect sleeper.last_voices() == [:clock]
+}

@@ -1,4 +1,4 @@
-// Everything in the house that can make a sound, and the grid of time that it sounds on.
+// Everything that can make a sound in the night, and the grid of time that it sounds on.
 
 pub const step_ms = 300
 pub const steps_per_bar = 8
@@ -14,10 +14,12 @@ pub table PitchRange | label: Str {
   low                | "Low"
 }
 
-// A rhythm strikes a few times a bar, a hum never lets up, and an accident is soon over.
-pub type Kind = rhythm | hum | accident
+// A rhythm strikes a few times a bar, a hum never lets up, and an accident is soon over. A visitor
+// calls from outside, where it can't be tended.
+pub type Kind = rhythm | hum | accident | visitor
 
-// `noise` is the word for one of the source's sounds.
+// `noise` is the word for one of the source's sounds. The visitors have to come last, since a
+// source's number is also its place among the house's things.
 pub table Source | label: Str      | noise: Str | range: PitchRange | kind: Kind {
   clock          | "Clock"         | "tick"     | :high             | :rhythm
   tap            | "Tap"           | "drip"     | :high             | :rhythm
@@ -34,6 +36,9 @@ pub table Source | label: Str      | noise: Str | range: PitchRange | kind: Kind
   pipe           | "Water pipe"    | "thump"    | :low              | :rhythm
   furnace        | "Furnace"       | "rumble"   | :low              | :hum
   door           | "Cellar door"   | "slam"     | :low              | :accident
+  owl            | "Owl"           | "hoot"     | :high             | :visitor
+  dog            | "Dog"           | "bark"     | :middle           | :visitor
+  train          | "Train"         | "clank"    | :low              | :visitor
 }
 
 pub const source_count = Source.all.size

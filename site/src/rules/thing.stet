@@ -9,9 +9,9 @@ const starting_level = 40
 const bump_loudness = 30
 
 pub table top_level(kind: Kind) -> Loudness {
-  :rhythm   => 70
-  :hum      => 50
-  :accident => 0
+  :rhythm               => 70
+  :hum                  => 50
+  :accident or :visitor => 0
 }
 
 // Where a rhythm strikes when it's in time. The parts in each pitch range interlock, so each has a
@@ -26,7 +26,7 @@ pub fn pattern(source: Source) -> List<Slot> {
     :rocker => [0, 4]
     :fridge => [0, 3, 4]
     :pipe => [2, 6, 7]
-    :radio | :fan | :furnace | :pan | :vase | :door | :floor => []
+    :radio | :fan | :furnace | :pan | :vase | :door | :floor | :owl | :dog | :train => []
   }
 }
 

@@ -98,6 +98,10 @@ table rung_of(source: Source, slot: Slot) -> Int {
   :pipe                      | 6                => 2
   :pipe                      | 7                => 3
   :radio or :fan or :furnace | 1 or 3 or 5 or 7 => 2
+  :owl                       | 0 or 2 or 4 or 6 => 1
+  :dog                       | 0 or 1 or 4 or 5 => 1
+  :train                     | 0 or 2 or 4 or 6 => 3
+  :train                     | _                => 2
   _                          | _                => 0
 }
 
