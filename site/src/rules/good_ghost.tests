@@ -1,12 +1,20 @@
 // A player for the tests, who does only what the page advises.
 import ./advice { condition_of, most_urgent }
 import ./house { Weather }
-import ./night { Move, Night }
+import ./night { Move, Night, steps_per_night }
+import ./outdoors { Windows }
 
-// Plays a night by doing what the advice says, and dithering for a while before each walk.
-pub fn follow_advice(weather: Weather, seed: Int, dither_ms: Size) -> Night {
-  var night = Night(weather, seed)
-  while night.ending() is none {
+// Plays a night by doing what the advice says, and dithering for a while before each walk. It
+// stops once the step `until` has sounded.
+pub fn follow_advice(
+  weather: Weather,
+  seed: Int,
+  dither_ms: Size,
+  windows: Windows = :shut,
+  until: Size = steps_per_night,
+) -> Night {
+  var night = Night(weather, seed, windows)
+  while night.ending() is none and night.step() < until {
     if next_move(night) is some(move) {
       if move is :go_to(_) { night.advance(dither_ms) }
       night.make(move)

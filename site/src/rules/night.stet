@@ -2,8 +2,9 @@
 import ./floor_plan { Walker }
 import ./house { House, Weather, bars_per_night }
 import ./memory { Memory }
+import ./outdoors { Outdoors, Visit, Windows }
 import ./sleeper { Sleeper }
-import ./sounds { Mix, Source, step_ms, steps_per_bar }
+import ./sounds { Mix, Source, hum_of, step_ms, steps_per_bar }
 import ./thing { Thing, notch }
 
 pub const steps_per_night = bars_per_night * steps_per_bar
@@ -25,6 +26,7 @@ pub data Nudge { source: Source, at_ms: Size, pulse: Int, is_on_time: Bool }
 
 pub type Night {
   pub readonly house: House,
+  pub readonly outdoors: Outdoors,
   pub readonly sleeper: Sleeper,
   pub readonly walker: Walker = Walker(),
   pub readonly elapsed_ms: Size = 0,
@@ -33,9 +35,9 @@ pub type Night {
   claim @sleeper.diary.size <= steps_per_night
   claim (@sleeper.diary.size - 1) * step_ms <= @elapsed_ms
 
-pub fn Night.new(weather: Weather, seed: Int) -> Night {
+pub fn Night.new(weather: Weather, seed: Int, windows: Windows = :shut) -> Night {
   house = House(weather, seed)
-  Night { house, sleeper: Sleeper(used_to(house)) }
+  Night { house, outdoors: Outdoors(windows, seed), sleeper: Sleeper(used_to(house)) }
 }
 
 // She goes to bed already knowing how the house's first bar sounds.
@@ -70,12 +72,15 @@ pub fn Night.advance(edit self, ms: Size) {
   @walker.walk(F64(ms) / 1000.0)
   while @ending() is none and @sleeper.diary.size * step_ms <= @elapsed_ms {
     if @walker.is_hurrying { @house.thing(:floor).bump() }
-    @sleeper.hear(@house.play(@sleeper.diary.size))
+    step = @sleeper.diary.size
+    @sleeper.hear(@outdoors.mixed_with(@house.play(step), step))
   }
 }
 
 // The step that sounded last.
 pub fn Night.step(self) -> Size { max(0, @sleeper.diary.size - 1) }
+
+pub fn Night.announced_visit(self) -> Visit? { @outdoors.announced(@step()) }
 
 fn Night.thing_in_reach(self) -> Thing? { @house.thing(try @walker.reached()) }
 
@@ -98,6 +103,7 @@ pub fn Night.make(edit self, move: Move) {
 
   if not @allows(move) { return }
   match move {
+    :go_to(source) if source.kind == :visitor => @walker.head_for(hum_of(source.range))
     :go_to(source) => @walker.head_for(source)
     :hurry => @walker.toggle_hurry()
     :softer => @turn_by(-notch)

@@ -174,7 +174,7 @@ test "in a gale that's tended slowly, a close call is marked though she doesn't 
 // These are quicker than the page's nights, and a brisk player gets through a whole gale.
 test "in any weather and at any pace, her night follows from its notes" {
   set_time_limit(120s)
-  ida = follow_advice(each(Weather.all), each(0..3), each(400, 3000)).sleeper
+  ida = follow_advice(each(Weather.all), each(0..3), each(400, 3000), each(Windows.all)).sleeper
   outcome =
     sleep_through(List.filled_by(ida.diary.size, step => notes_for(ida.diary[step].beat, step)))
 
@@ -185,4 +185,35 @@ test "in any weather and at any pace, her night follows from its notes" {
   expect ida.stirs.in_order()
       .map(stir => Peak { step: stir.step, unrest: stir.unrest, cause: stir.cause.describe() })
     == outcome.peaks
+}
+
+test "picking a visitor sends the ghost to its hum" {
+  (visitor, hum) =
+    each((Source.owl, Source.radio), (Source.dog, Source.fan), (Source.train, Source.furnace))
+  var night = Night(:still, 1, :open)
+  night.make(:go_to(visitor))
+  night.advance(4000)
+  expect night.walker.reached() == hum
+}
+
+test "whatever the player does, the windows add the visitors' calls and change nothing else" (
+  weather: Weather,
+  seed: u8,
+  moves: List<(Move, PulseMs)>,
+) {
+  // The moves begin shortly before the first visit.
+  var open = follow_advice(weather, seed, 400, :open, until: 136)
+  var shut = Night { ..open, outdoors: Outdoors(:shut, seed) }
+  for (move, wait_ms) in moves + [(:hurry, 1199)] {
+    if open.ending() is not none or shut.ending() is not none { break }
+    open.make(move)
+    shut.make(move)
+    open.advance(3 * wait_ms)
+    shut.advance(3 * wait_ms)
+  }
+
+  for step in 0..min(open.sleeper.diary.size, shut.sleeper.diary.size) {
+    expect open.sleeper.diary[step].beat.heard
+      == Outdoors(:open, seed).mixed_with(shut.sleeper.diary[step].beat.heard, step)
+  }
 }

@@ -46,6 +46,12 @@ pub const source_count = Source.all.size
 // The source's name in the middle of a sentence.
 pub fn Source.noun(self) -> Text { "the {@label.lower_ascii()}" }
 
+pub table hum_of(range: PitchRange) -> Source {
+  :high   => :radio
+  :middle => :fan
+  :low    => :furnace
+}
+
 // How loud each source is during one step. A Mix holds either what sounded or what was expected.
 pub type Mix { levels: [Loudness; source_count] }
 
