@@ -1,7 +1,8 @@
 // What each thing needs from the player, and how to say so.
 import ./night { Night }
+import ./outdoors { call_loudness }
 import ./sleeper { faintest_voice }
-import ./sounds { Source, steps_per_bar }
+import ./sounds { Source, hum_of, steps_per_bar }
 import ./thing { Thing, notch }
 
 // `is_trouble` marks the conditions that will disturb her if they're left alone. They come first,
@@ -10,12 +11,14 @@ pub table Condition | words: Str       | is_trouble: Bool = false {
   falling           | "about to fall"  | true
   stopping          | "about to stop"  | true
   swelling          | "getting louder" | true
+  needed            | "needed"         | true
   out_of_time       | "out of time"    | true
   missed            | "missed"
   unfamiliar        | "settling in"
   singing           | "in the music"
   faint             | "too faint"
   drowned           | "drowned out"
+  no_longer_needed  | "no longer needed"
   covering          | "covering"
   off               | "off"
   quiet             | "quiet"
@@ -30,6 +33,8 @@ pub fn condition_of(night: Night, source: Source) -> Condition {
   if source.kind == :accident or thing.is_dormant { return :quiet }
   if thing.is_swelling() { return :swelling }
   if thing.is_out_of_time() { return :out_of_time }
+  if visitor_to_cover(night, source) is not none and thing.level < call_loudness { return :needed }
+  if thing.is_on() and is_left_on(night, source) { return :no_longer_needed }
 
   is_familiar = (thing.level - accustomed_level(night, source)).abs() <= notch / 2
   if not thing.is_on() {
@@ -41,6 +46,23 @@ pub fn condition_of(night: Night, source: Source) -> Condition {
   if thing.level < faintest_voice { return :faint }
   if night.sleeper.voices().has(source) { return :singing }
   if night.house.things.any(other => drowns(other, thing)) { :drowned } else { :unfamiliar }
+}
+
+// The visitor that's coming or here, if this is the hum that covers it.
+fn visitor_to_cover(night: Night, source: Source) -> Source? {
+  visitor = (try night.announced_visit()).visitor
+  if hum_of(visitor.range) == source { visitor } else { none }
+}
+
+// Whether this hum has sounded ever since its visitor left. One that's been turned on again is
+// there for some other reason.
+fn is_left_on(night: Night, source: Source) -> Bool {
+  diary = night.sleeper.diary
+  night.outdoors.visits.any(
+    visit => hum_of(visit.visitor.range) == source
+      and visit.end() < diary.size
+      and diary[visit.end()..].all(entry => entry.beat.heard.level(source) > 0)
+  )
 }
 
 fn drowns(hum: Thing, rhythm: Thing) -> Bool {
@@ -60,7 +82,9 @@ pub fn accustomed_level(night: Night, source: Source) -> Int {
 // The thing that most needs tending. Of two with the same trouble, that's the one with less time
 // left, or else the louder.
 pub fn most_urgent(night: Night, besides: Source? = none) -> Source? {
-  troubled = night.house.things.filter(thing => thing.is_troubled() and besides != thing.source)
+  troubled = night.house.things.filter(
+    thing => condition_of(night, thing.source).is_trouble and besides != thing.source
+  )
   troubled.min_by(
     thing => (Int(condition_of(night, thing.source)), thing.countdown else 0, -thing.level)
   )?.source
@@ -71,21 +95,31 @@ pub fn summary(source: Source, condition: Condition) -> Str {
   if source == :door and condition == :falling { "about to slam" } else { condition.words }
 }
 
-pub fn what_to_do(source: Source, condition: Condition) -> Text {
+pub fn what_to_do(night: Night, source: Source) -> Text {
   range = source.range.name
-  match condition {
+  match condition_of(night, source) {
     :falling => "Catch it, or the whole house will hear the {source.noise}."
     :stopping => "Keep it going, or the silence will startle her."
     :swelling => "Make it softer by a notch, and it will stop growing."
+    :needed => how_to_cover(night, source)
     :out_of_time => "She can’t learn it like this. Nudge it just as the lights meet."
     :missed => "She’s still listening for its {source.noise}. Bring it back, or ride it out."
     :unfamiliar => "Give her a moment to get used to it before you change it again."
     :singing => "She knows it by heart, and it’s helping her sleep."
     :faint => "It’s too soft to join the music. Make it a notch louder."
+    :drowned if night.outdoors.windows == :open => "To bring it into the music, lower {hum_of(source.range).noun()}, or make this louder than it."
     :drowned => "A hum in the {range} range covers it, so it’s no part of the music."
+    :no_longer_needed =>
+      "Its visitor has gone. Lower it a notch at a time, and let the music through."
     :covering => "It hides any softer {range} sound from her, including the musical ones."
     :off if source.kind == :hum => "Its {source.noise} covers {range} sounds only. Raise it slowly."
     :off => "Turn it up a notch at a time to bring it back into the music."
     :quiet => "There’s nothing to do here for now."
   }
+}
+
+fn how_to_cover(night: Night, hum: Source) -> Text {
+  visitor = visitor_to_cover(night, hum) else panic("a hum is needed only for its visitor")
+  notches = (call_loudness - night.house.thing(hum).level) / notch
+  "Raise it by {notches.with_noun("notch", "notches")}, to four, to cover {visitor.noun()}. Go gently, a notch at a time."
 }

@@ -1,5 +1,5 @@
 import ./good_ghost { follow_advice }
-import ./night { Move }
+import ./night { Move, thing_in }
 
 // The condition that a thing is left in by each move and the wait that follows it.
 fn conditions(source: Source, moves: [(Move, Size)]) -> List<Condition> {
@@ -76,4 +76,132 @@ test "the frost can be seen out briskly, but not by dawdling" {
 test "the gale can be slept through" {
   night = follow_advice(:gale, 2, 400)
   expect night.sleeper.stirs.awakenings.is_empty() and night.sleeper.voices().size == 8
+}
+
+// A still night that has been tended as the page advises, up to this step.
+fn open_night(order: [Source], step: Size) -> Night {
+  var seed = 0
+  while Night(:still, seed, :open).outdoors.visits.map(visit => visit.visitor) != order {
+    seed += 1
+  }
+
+  follow_advice(:still, seed, 400, :open, until: step)
+}
+
+fn Night.advance_to(edit self, step: Int) { @advance(step * 300 - @elapsed_ms) }
+
+fn Night.walk_to(edit self, source: Source) {
+  @make(:go_to(source))
+  while @walker.is_walking() { @advance(100) }
+}
+
+// Where N would send the ghost.
+fn next_trouble(night: Night) -> Source? { most_urgent(night, besides: night.walker.goal) }
+
+test "a hum that's needed comes after a noise that's getting louder, and before one out of time" {
+  var night = open_night([:train, :owl, :dog], 80)
+  night.walk_to(:clock)
+  for source in [Source.tap, Source.rocker] { thing_in(edit night, source).act_up(5) }
+  thing_in(edit night, :rocker).turn_to(30)
+  expect next_trouble(night) == :tap
+
+  night.walk_to(:tap)
+  night.make(:softer)
+  for _ in 0..3 { thing_in(edit night, :tap).nudge() }
+  expect next_trouble(night) == :furnace
+
+  // The refrigerator starts at step 104, and would come first.
+  night.make(:go_to(:furnace))
+  night.make(:hurry)
+  night.advance(2000)
+  for _ in 0..3 { night.make(:louder) }
+  expect condition_of(night, :furnace) == :needed and most_urgent(night) == :furnace
+  night.make(:louder)
+  expect not condition_of(night, :furnace).is_trouble
+  expect most_urgent(night) == :rocker and next_trouble(night) == :rocker
+}
+
+test "the advice on a hum that's needed says how far to raise it, unless it's about to stop" {
+  var night = open_night([:dog, :owl, :train], 60)
+  night.advance_to(80)
+  expect what_to_do(night, :fan)
+    == "Raise it by 4 notches, to four, to cover the dog. Go gently, a notch at a time."
+  thing_in(edit night, :fan).turn_to(30)
+  expect what_to_do(night, :fan).starts_with("Raise it by 1 notch, to four")
+  thing_in(edit night, :fan).falter(32)
+  expect condition_of(night, :fan) == :stopping
+}
+
+test "only the visitor's own hum is needed, from the warning until the visit ends" {
+  var night = open_night([:owl, :dog, :train], 60)
+  night.advance_to(79)
+  expect [Source.radio, :fan, :furnace].all(hum => condition_of(night, hum) == :off)
+  night.advance_to(80)
+  expect [Source.radio, :fan, :furnace].map(hum => condition_of(night, hum))
+    == [:needed, :off, :off]
+
+  night = open_night([:owl, :dog, :train], 200)
+  thing_in(edit night, :radio).turn_to(30)
+  thing_in(edit night, :radio).rescue()
+  night.advance_to(207)
+  expect condition_of(night, :radio) == :needed
+  night.advance_to(208)
+  expect condition_of(night, :radio) == :no_longer_needed
+}
+
+test "a hum is no longer needed until it's off, and then it's an ordinary hum again" {
+  var night = open_night([:dog, :owl, :train], 208)
+  night.walk_to(:fan)
+  for _ in 0..4 {
+    expect condition_of(night, :fan) == :no_longer_needed and most_urgent(night) != :fan
+    expect what_to_do(night, :fan).contains("Lower it a notch at a time")
+    night.make(:softer)
+    night.advance(600)
+  }
+
+  expect condition_of(night, :fan) == :missed
+  night.make(:louder)
+  expect condition_of(night, :fan) != :no_longer_needed
+}
+
+test "a fan that covers the dog drowns the radiator, until that's made louder than it" {
+  var night = open_night([:owl, :dog, :train], 335)
+  thing_in(edit night, :radiator).turn_to(30)
+
+  // Whatever the weather does from here is put right at once.
+  for step in 336..=400 {
+    night.advance_to(step)
+    for thing in copy night.house.things {
+      thing_in(edit night, thing.source).rescue()
+      for _ in 0..thing.strays { thing_in(edit night, thing.source).nudge() }
+    }
+
+    expect night.sleeper.diary[step].beat.familiar(:fan) == 40
+    if step == 352 {
+      expect condition_of(night, :radiator) == :drowned
+      expect what_to_do(night, :radiator)
+        == "To bring it into the music, lower the fan, or make this louder than it."
+      thing_in(edit night, :radiator).turn_to(50)
+    }
+
+    if step == 399 {
+      expect condition_of(night, :radiator) == :singing and condition_of(night, :fan) == :covering
+    }
+  }
+
+  expect condition_of(night, :fan) == :no_longer_needed
+}
+
+test "with the windows shut, a drowned rhythm's advice is as it was" {
+  var night = Night(:still, 1)
+  thing_in(edit night, :clock).turn_to(30)
+  thing_in(edit night, :radio).turn_to(30)
+  night.advance(14_000)
+  expect what_to_do(night, :clock)
+    == "A hum in the high range covers it, so it’s no part of the music."
+}
+
+test "covering as advised lets her sleep through a still night with the windows open" {
+  night = follow_advice(:still, each(0..5), 1500, :open)
+  expect night.ending() == :dawn and night.sleeper.stirs.awakenings.is_empty()
 }

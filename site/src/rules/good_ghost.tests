@@ -3,6 +3,7 @@ import ./advice { condition_of, most_urgent }
 import ./house { Weather }
 import ./night { Move, Night, steps_per_night }
 import ./outdoors { Windows }
+import ./sounds { Source }
 
 // Plays a night by doing what the advice says, and dithering for a while before each walk. It
 // stops once the step `until` has sounded.
@@ -30,8 +31,15 @@ fn next_move(night: Night) -> Move? {
   if night.walker.is_walking() { return none }
   match condition_of(night, night.walker.reached() else :floor) {
     :falling | :stopping => :rescue
-    :swelling => :softer
+    :swelling | :no_longer_needed => :softer
+    :needed => :louder
     :out_of_time => if night.is_on_pulse() { :nudge } else { none }
-    else => :go_to(try most_urgent(night))
+    else => :go_to(most_urgent(night) else try hum_to_lower(night))
   }
+}
+
+fn hum_to_lower(night: Night) -> Source? {
+  night.house.things.first_where(
+    thing => condition_of(night, thing.source) == :no_longer_needed
+  )?.source
 }

@@ -7,6 +7,9 @@ import ./unrest { Cause, Change }
 expect [0, 95, 96, 200, 672].map(step => time_at(step))
   == ["11:00 pm", "11:59 pm", "12:00 am", "1:05 am", "6:00 am"]
 
+// Lets a test set a thing up, as the weather or a ghost who's everywhere at once might.
+pub fn thing_in(night: Night, source: Source) -> edit Thing { night.house.thing(source) }
+
 // The player has reached this thing 2.4 seconds in, on the pulse when the radiator starts.
 fn standing_at(source: Source) -> Night {
   var night = Night(:still, 1)

@@ -45,7 +45,7 @@ view Controls(source: Source) {
       {summary(source, @condition)}
     </span>
   </header>
-  <p class="advice">{what_to_do(source, @condition)}</p>
+  <p class="advice">{what_to_do(game.tonight, source)}</p>
   if source.kind != :accident and not @held.is_dormant { <Dial held={@held}/> }
   if @is_walking {
     <MoveButton move={:hurry} class="main-move">
