@@ -1,6 +1,6 @@
 import test_tabs { becomes_true, css, open_tab, wait }
 import ./plain_sleeper { sleep_through }
-import ./playing { QuietSpeaker, begin_night, meter, played, tend, text_of }
+import ./playing { QuietSpeaker, begin_night, meter, neglect, played, tend, text_of }
 
 with test_tabs, Speaker = QuietSpeaker {}
 
@@ -140,4 +140,25 @@ test "something that's about to give way shows a burning fuse, until it's rescue
   expect tab.count(css(".flag")) == 0
   wait(4800ms)
   expect tab.count(css(".step.sudden, .step.missed")) == 0
+}
+
+test "the windows are shut at first, and stay as they're set through any night and the next" {
+  tab = open_tab("/")
+  expect not tab.is_checked("Open the windows") and tab.count(css(".casements")) == 0
+  tab.click("Open the windows")
+  tab.click(each("A still night", "First frost", "The gale"))
+  expect tab.is_checked("Open the windows") and tab.count(css(".casements")) == 3
+
+  for button in ["Put out the light", "Play this night again"] {
+    tab.click(button)
+    expect tab.count(css("[role=switch]")) == 0 and tab.count(css(".casements")) == 3
+    neglect(tab)
+    expect text_of(tab, ".verdict hgroup p").ends_with(", with the windows open")
+    expect tab.count(css("[role=switch]")) == 0 and tab.count(css(".casements")) == 3
+  }
+
+  tab.click("Choose a night")
+  expect tab.is_checked("Open the windows")
+  tab.click("Open the windows")
+  expect tab.count(css(".casements")) == 0
 }

@@ -4,6 +4,7 @@ import ./frame_timer { FrameTimer, start_timer }
 import ./records
 import ./rules/house { Weather }
 import ./rules/night { Move, Night }
+import ./rules/outdoors { Windows }
 import ./rules/report { stars }
 import ./rules/sleeper { Entry }
 import ./rules/sounds { step_ms }
@@ -19,6 +20,8 @@ const longest_start_up_ms = 1000
 
 pub var phase = Phase.evening
 pub var tonight = Night(:still, 0)
+
+pub live windows = @tonight.outdoors.windows
 
 pub var is_muted = false
 
@@ -36,8 +39,12 @@ pub fn toggle_mute() { @is_muted = not @is_muted }
 
 pub fn choose(weather: Weather) {
   replay.stop()
-  @tonight = Night(weather, 0)
+  @tonight = Night(weather, 0, @windows)
   @phase = :evening
+}
+
+pub fn set_windows(choice: Windows) {
+  if @phase == :evening { @tonight = Night(@tonight.house.weather, 0, choice) }
 }
 
 pub fn begin() {
@@ -47,7 +54,7 @@ pub fn begin() {
 
   replay.stop()
   Speaker.switch_on()
-  @tonight = Night(@tonight.house.weather, Random.below(1_000_000))
+  @tonight = Night(@tonight.house.weather, Random.below(1_000_000), @windows)
   @phase = :playing
 }
 
@@ -95,7 +102,7 @@ task pass_time {
     for step in first_new_step..@tonight.sleeper.diary.size { sound(step, @tonight.elapsed_ms) }
   }
 
-  records.add(@tonight.house.weather, stars(@tonight).size)
+  records.add(@tonight.house.weather, @windows, stars(@tonight).size)
 
   // The wait lets the last sound ring out, and keeps a late click from landing on the report.
   await sleep(2s)

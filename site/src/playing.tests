@@ -2,6 +2,7 @@
 import test_tabs { BrowserTab, css, open_tab, wait }
 import ./audio/speaker { Speaker }
 import ./rules/house { Weather }
+import ./rules/outdoors { Windows }
 import ./rules/tune { Note }
 import ./views/evening { title }
 
@@ -18,10 +19,11 @@ pub fn played() -> List<List<Note>> { Speaker.play.calls.map(call => call.args.n
 
 // Returns a tab that's a tenth of a second into a night. From there, a wait of whole steps keeps
 // clear of their edges, and a wait of whole pulses is in time for a nudge.
-pub fn begin_night(weather: Weather = :still) -> BrowserTab {
+pub fn begin_night(weather: Weather = :still, windows: Windows = :shut) -> BrowserTab {
   tab = open_tab("/")
   tab.set_frame_rate(20)
   tab.click(title(weather))
+  if windows == :open { tab.click("Open the windows") }
   tab.click("Put out the light")
   wait(150ms)
   tab

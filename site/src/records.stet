@@ -2,15 +2,24 @@
 import json { Json }
 import storage
 import ./rules/house { Weather }
+import ./rules/outdoors { Windows }
 
 data Records { stars: Map<Text, Int> = Map() }
 Records is Json
 
 live saved = storage.slot("records", Records {})
 
-pub fn best_stars(weather: Weather) -> Int { @saved.value.stars.get(weather.name) else 0 }
+// Stars that were earned before the windows could open are under the weather's name alone.
+fn key_of(weather: Weather, windows: Windows) -> Text {
+  if windows == :open { "{weather.name}-open" } else { weather.name }
+}
 
-pub fn add(weather: Weather, stars: Int) {
-  if stars <= best_stars(weather) { return }
-  @saved.change(it => it.stars[weather.name] = max(stars, it.stars.get(weather.name) else 0))
+pub fn best_stars(weather: Weather, windows: Windows) -> Int {
+  @saved.value.stars.get(key_of(weather, windows)) else 0
+}
+
+pub fn add(weather: Weather, windows: Windows, stars: Int) {
+  if stars <= best_stars(weather, windows) { return }
+  night = key_of(weather, windows)
+  @saved.change(it => it.stars[night] = max(stars, it.stars.get(night) else 0))
 }

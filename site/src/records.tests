@@ -21,3 +21,14 @@ test "records that can't be read count as none" {
   tab.reload()
   expect tab.count(css(".best")) == 3 and tab.count(css(".earned")) == 0
 }
+
+test "stars from before the windows could open count as shut" {
+  tab = open_tab("/")
+  tab.store(:local, "records", `{"stars":{"frost":2}}`)
+  tab.reload()
+  expect tab.count(css("[aria-label='First frost'] .earned")) == 2
+  tab.click("Open the windows")
+  expect tab.count(css(".earned")) == 0
+  expect tab.attribute("First frost", "aria-description")
+    == "The cold gets into the pipes. Your best with the windows open is 0 of 3 stars."
+}

@@ -1,11 +1,12 @@
 // The cutaway house, and the furniture that makes no sound.
 import ../rules/floor_plan { stairs_x }
+import ../rules/outdoors { Windows }
 
 const timber: Literal = "#1a1428"
 const wood: Literal = "#7a5548"
 const dark_wood: Literal = "#553a3a"
 
-pub view Rooms() {
+pub view Rooms(windows: Windows) {
   <pattern id="stripes" width="22" height="10" patternUnits="userSpaceOnUse">
     <rect width="9" height="10" fill="white" opacity="0.035"/>
   </pattern>
@@ -17,9 +18,9 @@ pub view Rooms() {
   </pattern>
   <path d="M68 175H832V486H792V624H168V486H68Z" fill={timber}/>
   <Attic/>
-  <Bedroom/>
-  <Bathroom/>
-  <Parlor/>
+  <Bedroom windows={windows}/>
+  <Bathroom windows={windows}/>
+  <Parlor windows={windows}/>
   <Kitchen/>
   <Cellar/>
   <Stairs/>
@@ -45,26 +46,37 @@ view Attic() {
   <path d="M748 175v-26h42v26ZM754 147v-17h24v17Z" fill="#5d4852"/>
 }
 
-view Bedroom() {
+view Bedroom(windows: Windows) {
   <rect x="80" y="185" width="312" height="140" fill="#343a74"/>
   <rect x="80" y="185" width="312" height="140" fill="url(#stripes)"/>
-  <Pane x={222} y={197}/>
-  <path d="M212 193h22q0 34-15 60h-7ZM286 193h-22q0 34 15 60h7Z" fill="#7d6bb0"/>
+  <Pane x={222} y={197} windows={windows}/>
+
+  // The curtains are tied back from an open window.
+  <path
+    d={
+      if windows == :open {
+        "M192 191h16q0 34-9 62h-7ZM306 191h-16q0 34 9 62h7Z"
+      } else {
+        "M212 193h22q0 34-15 60h-7ZM286 193h-22q0 34 15 60h7Z"
+      }
+    }
+    fill="#7d6bb0"
+  />
 }
 
-view Bathroom() {
+view Bathroom(windows: Windows) {
   <rect x="508" y="185" width="312" height="140" fill="#23475c"/>
   <rect x="508" y="252" width="312" height="73" fill="url(#tiles)"/>
-  <Pane x={735} y={197}/>
+  <Pane x={735} y={197} windows={windows}/>
   <ellipse cx="552" cy="222" rx="16" ry="21" fill="#4d7890" stroke="#a88c5c" stroke-width="3"/>
   <path d="M545 224l11-12M549 230l10-11" stroke="#9fc3d4" stroke-width="1.5"/>
 }
 
-view Parlor() {
+view Parlor(windows: Windows) {
   <rect x="80" y="335" width="312" height="140" fill="#502f50"/>
   <rect x="80" y="335" width="312" height="95" fill="url(#stripes)"/>
   <rect x="80" y="430" width="312" height="45" fill="#412642"/>
-  <Pane x={108} y={350}/>
+  <Pane x={108} y={350} windows={windows}/>
   <rect x="218" y="350" width="54" height="34" fill="#35506e" stroke="#a88c5c" stroke-width="3"/>
   <path d="M220 382l15-19 10 11 8-7 17 15Z" fill="#6d8f8a"/>
 }
@@ -87,10 +99,27 @@ view Cellar() {
   <path d="M182 612q8-34 22-26t22 26Z" fill="#161422"/>
 }
 
-view Pane(x: Int, y: Int) {
+view Pane(x: Int, y: Int, windows: Windows) {
   <g transform="translate({x} {y})" stroke="#8b8fb8" stroke-width="2.5">
     <rect width="54" height="48" fill="#161d4a"/>
-    <path d="M27 0v48M0 24h54"/>
+    if windows == :open {
+      <path
+        class="casements"
+        d="M0 0l-16-7v62L0 48ZM54 0l16-7v62l-16-7ZM0 24h-16M54 24h16"
+        fill="#aac8f066"
+        stroke="#c9cdf0"
+        stroke-linejoin="round"
+      />
+      <path
+        d="M9 17q9-6 18 0t18 0M9 31q9-6 18 0t18 0"
+        fill="none"
+        stroke="#aab6ee"
+        stroke-width="2"
+        stroke-linecap="round"
+      />
+    } else {
+      <path d="M27 0v48M0 24h54"/>
+    }
   </g>
 }
 

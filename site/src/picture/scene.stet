@@ -15,10 +15,10 @@ pub view Scene(night: Night) {
   <svg
     viewBox="0 0 {width} {height}"
     role="img"
-    aria-label="A house at night, cut open to show its rooms"
+    aria-label="A house at night with its windows {night.outdoors.windows.name}, cut open to show its rooms"
   >
     <Sky progress={F64(@step_count) / F64(steps_per_night)} weather={night.house.weather}/>
-    <Rooms/>
+    <Rooms windows={night.outdoors.windows}/>
     <Bed mood={night.sleeper.mood()}/>
     for thing in night.house.things key thing.source {
       spot = spot_of(thing.source)

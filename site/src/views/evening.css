@@ -10,6 +10,7 @@ h2 { font-size: 1.45rem }
 .nights button:hover { background: #ffffff0c }
 .nights button[aria-pressed=true] { border-color: var(--candle); background: #f5c77716 }
 small { color: var(--muted-foreground) }
+.windows { display: grid }
 .begin { width: 100%; height: 2.9rem; font-size: 1rem }
 .footnote { text-align: center }
 

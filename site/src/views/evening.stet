@@ -26,22 +26,40 @@ pub view Evening() {
     <HowTo/>
     <div class="nights" role="group" aria-label="Choose a night">
       for weather in Weather.all {
+        best = records.best_stars(weather, game.windows)
         <button
           class="plain"
           aria-label={title(weather)}
-          aria-description="{blurb(weather)} Your best is {records.best_stars(weather)} of 3 stars."
+          aria-description="{blurb(weather)} Your best with the windows {game.windows.name} is {best} of 3 stars."
           aria-pressed={game.tonight.house.weather == weather}
           on.click={game.choose(weather)}
         >
           <strong>{title(weather)}</strong>
           <small>{blurb(weather)}</small>
-          <BestStars count={records.best_stars(weather)}/>
+          <BestStars count={best}/>
         </button>
       }
     </div>
+    <WindowSwitch/>
     <button class="primary begin" on.click={game.begin()}>"Put out the light"</button>
     <small class="footnote">"A night takes about three minutes. Turn your sound on."</small>
   </section>
+}
+
+view WindowSwitch() {
+  <div class="windows">
+    <label>
+      <input
+        type="checkbox"
+        role="switch"
+        aria-describedby="windows-hint"
+        checked={game.windows == :open}
+        on.change={game.set_windows(if checked { :open } else { :shut })}
+      />
+      "Open the windows"
+    </label>
+    <small id="windows-hint">"Three visitors come by, and can only be covered."</small>
+  </div>
 }
 
 view BestStars(count: Int) {

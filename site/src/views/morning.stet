@@ -30,7 +30,10 @@ view Verdict() {
 
   <section class="panel verdict">
     <hgroup>
-      <p class="muted">{title(game.tonight.house.weather)}</p>
+      <p class="muted">
+        {title(game.tonight.house.weather)}
+        if game.windows == :open { ", with the windows open" }
+      </p>
       <h2 tabindex="-1" autofocus>{headline(@ida)}</h2>
     </hgroup>
     <div class="outcome">
