@@ -7,6 +7,7 @@ import ./views/evening { Evening }
 import ./views/gauge { Gauge }
 import ./views/graph { UnrestGraph }
 import ./views/morning { Morning }
+import ./views/notice { Notice }
 import ./views/pause { PauseDialog }
 import ./views/score { Score }
 import ./views/stage { Stage }
@@ -54,6 +55,11 @@ view Vigil() {
         <UnrestGraph ida={game.tonight.sleeper}/>
       </section>
     </div>
-    <div class="column"><Gauge/><Tending/><Score diary={game.tonight.sleeper.diary}/></div>
+    <div class="column">
+      if game.windows == :open { <Notice/> }
+      <Gauge/>
+      <Tending/>
+      <Score diary={game.tonight.sleeper.diary}/>
+    </div>
   </div>
 }

@@ -54,7 +54,12 @@ pub fn tend(tab: BrowserTab, pulses: Int) {
 
 fn next_click(tab: BrowserTab) -> Text? {
   if text_of(tab, ".main-move").starts_with("Hurry") { return none }
-  if text_of(tab, ".condition") == "getting louder" { return ".dial button:first-child" }
+  match text_of(tab, ".condition") {
+    "getting louder" | "no longer needed" => return ".dial button:first-child"
+    "needed" => return ".notches + button"
+    else => {}
+  }
+
   for selector in [".main-move", ".elsewhere button"] {
     if tab.count(css(selector)) == 1 { return selector }
   }

@@ -6,6 +6,7 @@ import ./props { Prop }
 import ./ripples { Ripples }
 import ./rooms { Rooms }
 import ./sky { Sky }
+import ./visitors { Visitor }
 
 pub view Scene(night: Night) {
   live step_count = night.sleeper.diary.size
@@ -24,6 +25,12 @@ pub view Scene(night: Night) {
       spot = spot_of(thing.source)
       <g transform="translate({spot.x} {spot.y})">
         <Prop thing={thing} is_sounding={@heard is some(mix) and mix.level(thing.source) > 0}/>
+      </g>
+    }
+    if night.announced_visit()?.visitor is some(visitor) {
+      spot = spot_of(visitor)
+      <g transform="translate({spot.x} {spot.y})">
+        <Visitor source={visitor} is_calling={@heard is some(mix) and mix.level(visitor) > 0}/>
       </g>
     }
     <Ripples diary={night.sleeper.diary} ghost={@walker.spot}/>

@@ -6,6 +6,8 @@
   border: 2px solid transparent; border-radius: 12px; background: none; box-shadow: none;
   font-size: max(10px, 1.65cqw); cursor: pointer;
 }
+.hotspot.outside { width: 7.5%; height: 15% }
+.outside .name { padding-inline: 0.15em }
 .hotspot:hover { background: #ffffff12 }
 .hotspot.trouble { z-index: 1; border-color: var(--alarm); border-style: dashed }
 .hotspot[aria-pressed=true] { border-color: var(--tone); border-style: solid }

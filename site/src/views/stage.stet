@@ -1,16 +1,17 @@
-// The picture of the house, with a button over each thing that the player can walk to.
+// The picture of the house, with a button over each thing that the player can pick.
 import ../game
 import ../picture/scene { Scene }
 import ../rules/advice { condition_of, summary }
 import ../rules/floor_plan { destinations, height, spot_of, width }
 import ../rules/house { warning_steps }
-import ../rules/sounds { Source }
+import ../rules/sounds { Source, hum_of }
 
 pub view Stage() {
   <div class="stage">
     <Scene night={game.tonight}/>
     if game.phase != :evening {
       for source in destinations { <Hotspot source={source}/> }
+      if game.tonight.announced_visit() is some(visit) { <VisitorHotspot visitor={visit.visitor}/> }
     }
   </div>
 }
@@ -40,5 +41,20 @@ view Hotspot(source: Source) {
         }
       </span>
     }
+  </button>
+}
+
+view VisitorHotspot(visitor: Source) {
+  spot = spot_of(visitor)
+
+  <button
+    class="plain hotspot outside {visitor.range.name}"
+    aria-label={visitor.label}
+    aria-description="Goes to {hum_of(visitor.range).noun()}, which covers it."
+    style.left="{100.0 * spot.x / width}%"
+    style.top="{100.0 * spot.y / height}%"
+    on.click={game.make(:go_to(visitor))}
+  >
+    <span class="name">{visitor.label}</span>
   </button>
 }
