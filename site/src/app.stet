@@ -52,7 +52,7 @@ view Vigil() {
     <div class="column">
       <Stage/>
       <section class="panel so-far" aria-label="The night so far">
-        <UnrestGraph ida={game.tonight.sleeper}/>
+        <UnrestGraph night={game.tonight}/>
       </section>
     </div>
     <div class="column">

@@ -10,6 +10,8 @@ pub data Outcome {
   voices: List<List<Source>> = [],
   peaks: List<Peak> = [],
   music_percent: Int = 0,
+  // The source of each sound that added to her unrest.
+  startled_by: List<Source> = [],
 }
 
 // The first step at the top of a spell that got at least halfway to waking her.
@@ -28,7 +30,11 @@ pub fn sleep_through(played: [List<Note>]) -> Outcome {
     if step > woke_at + 31 {
       for _ in 0..5 + blame.size / 50 + voices.size { _ = blame.pop_front() }
       for source in Source.all {
+        before = blame.size
         for _ in 0..startle(sounds, source) { blame.push_back(cause(sounds, source)) }
+        if blame.size > before and sounds[Int(source)].heard > 0 {
+          outcome.startled_by.push(source)
+        }
       }
     }
 

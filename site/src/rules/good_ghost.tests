@@ -1,5 +1,6 @@
 // A player for the tests, who does only what the page advises.
 import ./advice { condition_of, most_urgent }
+import ./floor_plan { destinations }
 import ./house { Weather }
 import ./night { Move, Night, steps_per_night }
 import ./outdoors { Windows }
@@ -27,19 +28,25 @@ pub fn follow_advice(
   night
 }
 
-fn next_move(night: Night) -> Move? {
+// A bold ghost also makes a drowned rhythm louder than the hum, which risks her sleep for the
+// music.
+pub fn next_move(night: Night, is_bold: Bool = false) -> Move? {
   if night.walker.is_walking() { return none }
   match condition_of(night, night.walker.reached() else :floor) {
     :falling | :stopping => :rescue
     :swelling | :no_longer_needed => :softer
     :needed => :louder
+    :drowned if is_bold => :louder
     :out_of_time => if night.is_on_pulse() { :nudge } else { none }
-    else => :go_to(most_urgent(night) else try hum_to_lower(night))
+    else => :go_to(most_urgent(night) else try spare_job(night, is_bold))
   }
 }
 
-fn hum_to_lower(night: Night) -> Source? {
-  night.house.things.first_where(
-    thing => condition_of(night, thing.source) == :no_longer_needed
-  )?.source
+// Neither of these has a red flag, so they wait until nothing else needs the ghost.
+fn spare_job(night: Night, is_bold: Bool) -> Source? {
+  destinations.first_where(source => match condition_of(night, source) {
+    :no_longer_needed => true
+    :drowned => is_bold
+    else => false
+  })
 }

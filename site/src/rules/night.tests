@@ -1,6 +1,6 @@
 import ../plain_sleeper { Peak, sleep_through }
 import ./good_ghost { follow_advice }
-import ./report { music_percent }
+import ./report { music_percent, tally }
 import ./tune { notes_for }
 import ./unrest { Cause, Change }
 
@@ -185,6 +185,11 @@ test "in any weather and at any pace, her night follows from its notes" {
   expect ida.diary.map(entry => entry.is_awake) == outcome.is_awake
   expect ida.diary.map(entry => entry.voices) == outcome.voices
   expect music_percent(ida.diary) == outcome.music_percent
+  for visitor in [Source.owl, :dog, :train] {
+    expect tally(ida.diary, visitor).startles
+      == outcome.startled_by.count(source => source == visitor)
+  }
+
   expect ida.stirs.in_order()
       .map(stir => Peak { step: stir.step, unrest: stir.unrest, cause: stir.cause.describe() })
     == outcome.peaks

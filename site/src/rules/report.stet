@@ -1,7 +1,9 @@
 // What a night amounted to: when each voice sang, when she lay awake, and how many stars it earned.
 import ./night { Night }
+import ./outdoors { Visit }
 import ./sleeper { Entry }
 import ./sounds { Source }
+import ./stirs { waking_unrest }
 
 // The steps from `start` up to, but not including, `end`.
 pub data Passage { key start: Int, end: Int }
@@ -83,6 +85,25 @@ pub fn music_percent(diary: [Entry]) -> Int {
 
   possible = players(diary).sum(source => steps_since_entrance(diary, source))
   if possible == 0 { 0 } else { 100 * diary.sum(entry => entry.voices.size) / possible }
+}
+
+// The visits whose first step has sounded.
+pub fn visits_begun(night: Night) -> List<Visit> {
+  night.outdoors.visits.filter(visit => visit.start < night.sleeper.diary.size)
+}
+
+// How often a visitor called, and how many of those calls added to her unrest.
+pub data Tally { calls: Int, startles: Int }
+
+pub fn tally(diary: [Entry], visitor: Source) -> Tally {
+  calls = diary.filter(entry => entry.beat.heard.level(visitor) > 0)
+
+  // Nothing adds to her unrest while she lies awake, but the step that wakes her does.
+  startles = calls.count(
+    entry => entry.beat.startle(visitor) > 0
+      and (not entry.is_awake or entry.unrest >= waking_unrest)
+  )
+  Tally { calls: calls.size, startles }
 }
 
 const musical_percent = 75

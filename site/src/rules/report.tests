@@ -1,5 +1,7 @@
 import ./good_ghost { follow_advice }
 import ./hearing { Beat }
+import ./memory { Memory }
+import ./sleeper { Sleeper }
 import ./sounds { Mix }
 
 fn entry(sounding: [Source], voices: [Source]) -> Entry {
@@ -36,4 +38,19 @@ test "the music star is earned at exactly 75%, as its label says, and not at 74%
   expect night.ending() == :dawn and music_percent(night.sleeper.diary) == percent
   expect stars(night).has(:musical) == is_earned
   expect Star.musical.label == "Make a whole night 75% music"
+}
+
+test "a call counts as a startle if it wakes her, but not while she lies awake, and nor does a silence" {
+  var ida = Sleeper(Memory.of([Mix.silence(); 8]))
+  for step in 0..40 {
+    ida.hear(match step {
+      0 | 8 | 18 => Mix.of([(:dog, 40)])
+      17 => Mix.of([(:dog, 40), (:vase, 100), (:door, 100)])
+      else => Mix.silence()
+    })
+  }
+
+  expect ida.diary[16].beat.startle(:dog) == 16 and ida.stirs.awakenings[0].step == 17
+  expect tally(ida.diary, :dog) == Tally { calls: 4, startles: 3 }
+  expect tally(ida.diary, :owl) == Tally { calls: 0, startles: 0 }
 }

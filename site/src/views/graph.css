@@ -6,6 +6,11 @@ polygon { fill: #f5c77726 }
 /* On a phone the mark hides nearly all of a stretch's line, so the stretch is filled in solid. */
 .lying-awake { fill: var(--alarm); fill-opacity: 0.7 }
 
+.visit { fill-opacity: 0.2 }
+
+/* No mark is this low, since none is under "almost awake". */
+.visit-name { position: absolute; bottom: 18%; padding: 1px 2px; border-radius: 3px; background: #161936b0; color: var(--tone) }
+
 polyline { fill: none; stroke: var(--candle); stroke-width: 1.5; stroke-linejoin: round; vector-effect: non-scaling-stroke }
 
 .level { position: absolute; inset: auto 0 0; border-top: 1px dashed #41477c }

@@ -1,8 +1,8 @@
 // The night as a graph of how near Ida was to waking, with a numbered mark for each time she woke
 // or nearly did.
-import ../rules/night { steps_per_night, time_at }
-import ../rules/report { passages, players, stretches_awake }
-import ../rules/sleeper { Entry, Sleeper }
+import ../rules/night { Night, steps_per_night, time_at }
+import ../rules/report { passages, players, stretches_awake, visits_begun }
+import ../rules/sleeper { Entry }
 import ../rules/stirs { Stir, percent_awake, stirring_unrest }
 
 const hours = ["11", "12", "1", "2", "3", "4", "5", "6"]
@@ -10,9 +10,11 @@ const hours = ["11", "12", "1", "2", "3", "4", "5", "6"]
 // How far across the graph a step is, as a percentage.
 pub fn across(step: Int) -> F64 { 100.0 * F64(step) / F64(steps_per_night) }
 
-pub view UnrestGraph(ida: Sleeper) {
-  live points =
-    List.filled_by(ida.diary.size, step => "{step},{100 - ida.diary[step].wakefulness()}").join(" ")
+pub view UnrestGraph(night: Night) {
+  live ida = night.sleeper
+  live points = List
+    .filled_by(@ida.diary.size, step => "{step},{100 - @ida.diary[step].wakefulness()}")
+    .join(" ")
 
   <div class="graph">
     <div class="level waking"><span>"awake"</span></div>
@@ -26,9 +28,19 @@ pub view UnrestGraph(ida: Sleeper) {
       role="img"
       aria-label="A graph of how near she came to waking"
     >
-      <polygon points="0,100 {@points} {max(0, ida.diary.size - 1)},100"/>
+      <g>
+        for visit in visits_begun(night) {
+          <rect
+            class="visit {visit.visitor.range.name}"
+            x={visit.start}
+            width={min(visit.end(), night.step()) - visit.start}
+            height="100"
+          />
+        }
+      </g>
+      <polygon points="0,100 {@points} {night.step()},100"/>
       // Like the line, a band ends at the last step that she was awake.
-      for stretch in stretches_awake(ida.diary) {
+      for stretch in stretches_awake(@ida.diary) {
         <rect
           class="lying-awake"
           x={stretch.start}
@@ -38,7 +50,12 @@ pub view UnrestGraph(ida: Sleeper) {
       }
       <polyline points={@points}/>
     </svg>
-    for index, stir in ida.stirs.in_order() key index { <Mark stir={stir} number={index + 1}/> }
+    for visit in visits_begun(night) {
+      <span class="visit-name {visit.visitor.range.name}" style.left="{across(visit.start)}%">
+        {visit.visitor.label}
+      </span>
+    }
+    for index, stir in @ida.stirs.in_order() key index { <Mark stir={stir} number={index + 1}/> }
     <div class="hours" aria-hidden="true">
       for hour in hours { <span>{hour}</span> }
     </div>

@@ -26,8 +26,9 @@ li { display: flex; align-items: center; gap: 0.6rem; margin: 0 }
 .reel:has(:focus-visible) { outline: 2px solid var(--candle); outline-offset: 4px }
 .playhead { position: absolute; inset-block: 0; width: 1px; background: var(--foreground); pointer-events: none }
 
-.stirs li { padding: 0.4rem 0; border-top: 1px solid #23274c; line-height: 1.25 }
-.stirs div { flex: 1 }
+.stirs li, .visits li { padding: 0.4rem 0; border-top: 1px solid #23274c; line-height: 1.25 }
+.stirs div, .visits p { flex: 1 }
+.visits-title { margin-top: 0.5rem }
 
 @media (max-width: 56rem) {
   .morning { grid-template-columns: minmax(0, 1fr) }

@@ -3,8 +3,9 @@ import icons { Icon }
 import ../game
 import ../picture/scene { Scene }
 import ../rules/night { steps_per_night, time_at }
-import ../rules/report { Star, music_percent, stars }
-import ../rules/sleeper { Sleeper }
+import ../rules/outdoors { Visit }
+import ../rules/report { Star, music_percent, stars, tally, visits_begun }
+import ../rules/sleeper { Entry, Sleeper }
 import ../rules/sounds { steps_per_bar }
 import ../rules/stirs { Stir, percent_awake }
 import ./evening { title }
@@ -92,7 +93,7 @@ view Recording() {
         />
         <div class="playhead" style.left="{across(game.playhead)}%"></div>
       </div>
-      <UnrestGraph ida={game.tonight.sleeper}/>
+      <UnrestGraph night={game.tonight}/>
       <MusicLanes diary={game.tonight.sleeper.diary}/>
     </div>
   </section>
@@ -107,7 +108,35 @@ view StirList() {
     <ol class="stirs">
       for index, stir in @all_stirs { <StirRow stir={stir} number={index + 1}/> }
     </ol>
+    <VisitList/>
   </section>
+}
+
+view VisitList() {
+  live visits = visits_begun(game.tonight)
+
+  if @visits.is_empty() { return }
+
+  <h2 class="visits-title">"Who came by"</h2>
+  <ul class="visits">
+    for visit in @visits {
+      <li>
+        <p>{visit_line(visit, game.tonight.sleeper.diary)}</p>
+        <button
+          class="small"
+          aria-label="Hear it: {visit.visitor.noun()}, {time_at(visit.start)}"
+          on.click={game.listen_from(visit.start)}
+        >
+          "Hear it"
+        </button>
+      </li>
+    }
+  </ul>
+}
+
+fn visit_line(visit: Visit, diary: [Entry]) -> Text {
+  (name, noise, count) = (visit.visitor.name, visit.visitor.noise, tally(diary, visit.visitor))
+  "The {name}, {time_at(visit.start)}: {count.startles} of {count.calls.with_noun(noise, "{noise}s")} startled her"
 }
 
 view StirRow(stir: Stir, number: Int) {

@@ -254,3 +254,84 @@ test "leaving the report stops the replay, and the next night starts afresh" {
   expect played()[count..] == played()[..new_steps]
   expect tab.count(css(".eyes .open, .mark")) == 0
 }
+
+// Each shaded stretch of the graph, as its name and the steps at its two edges.
+fn shading(tab: BrowserTab) -> List<Text> {
+  var stretches = List<Text>()
+  for index, name in tab.texts(css(".visit-name")) {
+    band = css(".graph .visit:nth-of-type({index + 1})")
+    first = tab.attribute(band, "x")?.to_int() else panic("a visit has no place")
+    width = tab.attribute(band, "width")?.to_int() else panic("a visit has no width")
+    stretches.push("{name} {first} to {first + width}")
+  }
+
+  expect tab.count(css(".graph .visit")) == stretches.size
+  stretches
+}
+
+// A page's random numbers are the same on every run. They bring the train, the owl and then the
+// dog.
+test "a night that's covered as advised shades each visit as it goes, and no call startles her" {
+  set_time_limit(120s)
+  tab = begin_night(:still, :open)
+  tend(tab, 35)
+  expect text_of(tab, ".time") == "12:27 am" and shading(tab) == []
+  tend(tab, 5)
+  expect shading(tab) == ["Train 144 to 160"]
+  tend(tab, 132)
+
+  check_report(tab, sleep_through(played()))
+  expect shading(tab) == ["Train 144 to 208", "Owl 336 to 400", "Dog 528 to 592"]
+  expect tab.texts(css(".visits p")) == [
+    "The train, 12:30 am: 0 of 32 clanks startled her",
+    "The owl, 2:30 am: 0 of 32 hoots startled her",
+    "The dog, 4:30 am: 0 of 32 barks startled her",
+  ]
+  expect tab.texts(css(".lane"))
+    == ["Clock", "Tap", "Wind chime", "Radiator", "Rocking chair", "Refrigerator"]
+
+  night = played()
+  tab.set_frame_rate(20)
+  tab.click("Hear it: the owl, 2:30 am")
+  expect text_of(tab, ".playhead-time") == "2:30 am"
+  wait(2400ms)
+  expect played()[night.size..] == night[336..344] and text_of(tab, ".score li.owl") == "Owl"
+}
+
+test "a night that ends during the first warning has no visit in its report" {
+  tab = begin_night(:still, :open)
+  tab.click("Clock")
+  wait(2400ms)
+  tab.click("Stop")
+  tab.click("Furnace")
+  wait(12s)
+  for _ in 0..5 { tab.click("Louder") }
+  neglect(tab)
+  expect text_of(tab, ".verdict h2") == "Ida gave up on sleep at 12:00 am."
+  expect tab.count(css(".visits, .visits-title")) == 0 and shading(tab) == []
+}
+
+test "a night that ends at the last step of a visit's third bar counts 12 calls, and shades no more" {
+  tab = begin_night(:still, :open)
+  tab.click("Fan")
+  wait(3600ms)
+  for _ in 0..5 { tab.click("Louder") }
+  tab.click("Clock")
+  wait(16_800ms)
+  tab.click("Stop")
+  neglect(tab)
+
+  outcome = sleep_through(played())
+  check_report(tab, outcome)
+  startles = outcome.startled_by.count(source => source == :train)
+  expect played().size == 168 and startles > 0
+  expect text_of(tab, ".visits p") == "The train, 12:30 am: {startles} of 12 clanks startled her"
+  expect shading(tab) == ["Train 144 to 167"]
+}
+
+test "a night that ends at a visit's first step has a line for it" {
+  tab = begin_night(:still, :open)
+  neglect(tab)
+  expect played().size == 145 and shading(tab) == ["Train 144 to 144"]
+  expect text_of(tab, ".visits p") == "The train, 12:30 am: 0 of 0 clanks startled her"
+}
