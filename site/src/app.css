@@ -1,5 +1,5 @@
 /* The page is only as wide as lets the house and the graph below it fit the window's height. */
-main { max-width: max(62rem, (100dvh - 13rem) * 900 / 640 + 27.25rem); margin: 0 auto; padding: 0 0.75rem 0.75rem; outline: none }
+main { max-width: max(62rem, (100dvh - 13rem) * 900 / 688 + 27.25rem); margin: 0 auto; padding: 0 0.75rem 0.75rem; outline: none }
 .board { display: grid; grid-template-columns: minmax(0, 1fr) 25rem; gap: 0.75rem }
 .column { display: flex; flex-direction: column; gap: 0.75rem }
 .so-far { flex: 1; order: 1 }

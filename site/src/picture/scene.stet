@@ -1,5 +1,5 @@
 // The whole picture of a night, as it stands.
-import ../rules/floor_plan { height, spot_of, width }
+import ../rules/floor_plan { height, spot_of, top_y, width }
 import ../rules/night { Night, steps_per_night }
 import ./people { Bed, Ghost }
 import ./props { Prop }
@@ -14,7 +14,7 @@ pub view Scene(night: Night) {
   live walker = night.walker
 
   <svg
-    viewBox="0 0 {width} {height}"
+    viewBox="0 {top_y} {width} {height}"
     role="img"
     aria-label="A house at night with its windows {night.outdoors.windows.name}, cut open to show its rooms"
   >

@@ -1,5 +1,6 @@
 // What's outside the house. `progress` runs from 0 at bedtime to 1 at dawn.
 import math { pi }
+import ../rules/floor_plan { top_y }
 import ../rules/house { Weather }
 
 pub view Sky(progress: F64, weather: Weather) {
@@ -14,19 +15,20 @@ pub view Sky(progress: F64, weather: Weather) {
     <stop offset="0.55" stop-color="#e89ea0"/>
     <stop offset="1" stop-color="#ffd9a0"/>
   </linearGradient>
-  <rect width="900" height="480" fill="url(#night-sky)"/>
+  <rect y={top_y} width="900" height={480.0 - top_y} fill="url(#night-sky)"/>
   for star in 0..70 {
     <circle
       cx={star * 257 % 900}
-      cy={star * star * 37 % 330}
+      cy={top_y + F64(star * star * 37 % 380)}
       r={0.7 + 0.35 * F64(star % 3)}
       fill="#dfe4ff"
       opacity="0.7"
     />
   }
-  <rect width="900" height="480" fill="url(#dawn-sky)" opacity={dawn}/>
+  <rect y={top_y} width="900" height={480.0 - top_y} fill="url(#dawn-sky)" opacity={dawn}/>
   <g
-    transform="translate({58.0 + 790.0 * progress} {66.0 - 44.0 * (pi * progress).sin()})"
+    class="moon"
+    transform="translate({58.0 + 790.0 * progress} {66.0 - 66.0 * (pi * progress).sin()})"
     fill="#fdf3d0"
   >
     <circle r="44" opacity="0.05"/>
@@ -66,6 +68,7 @@ view Air(weather: Weather) {
       <circle
         class="snowflake"
         cx={flake * 211 % 900}
+        cy={top_y}
         r={1.4 + 0.5 * F64(flake % 3)}
         style.animation-delay="{-flake * 730}ms"
       />

@@ -3,7 +3,10 @@
 import ./sounds { Source }
 
 pub const width = 900.0
-pub const height = 640.0
+pub const height = 688.0
+
+// The picture's top edge, which leaves the moon room to pass over the roof.
+pub const top_y = -48.0
 
 // One spiral staircase joins all the stories.
 pub const stairs_x = 450.0

@@ -2,11 +2,11 @@
 .stage > :global(svg) { display: block; width: 100% }
 
 .hotspot {
-  position: absolute; width: 11%; height: 20%; padding: 0; translate: -50% -97%;
+  position: absolute; width: 11%; height: 18.6%; padding: 0; translate: -50% -97%;
   border: 2px solid transparent; border-radius: 12px; background: none; box-shadow: none;
   font-size: max(10px, 1.65cqw); cursor: pointer;
 }
-.hotspot.outside { width: 7.5%; height: 15% }
+.hotspot.outside { width: 7.5%; height: 14% }
 .outside .name { padding-inline: 0.15em }
 .hotspot:hover { background: #ffffff12 }
 .hotspot.trouble { z-index: 1; border-color: var(--alarm); border-style: dashed }

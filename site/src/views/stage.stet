@@ -2,7 +2,7 @@
 import ../game
 import ../picture/scene { Scene }
 import ../rules/advice { condition_of, summary }
-import ../rules/floor_plan { destinations, height, spot_of, width }
+import ../rules/floor_plan { destinations, height, spot_of, top_y, width }
 import ../rules/house { warning_steps }
 import ../rules/sounds { Source, hum_of }
 
@@ -29,7 +29,7 @@ view Hotspot(source: Source) {
     aria-label={source.label}
     aria-pressed={@is_goal}
     style.left="{100.0 * spot.x / width}%"
-    style.top="{100.0 * spot.y / height}%"
+    style.top="{100.0 * (spot.y - top_y) / height}%"
     on.click={game.make(:go_to(source))}
   >
     <span class="name">{source.label}</span>
@@ -52,7 +52,7 @@ view VisitorHotspot(visitor: Source) {
     aria-label={visitor.label}
     aria-description="Goes to {hum_of(visitor.range).noun()}, which covers it."
     style.left="{100.0 * spot.x / width}%"
-    style.top="{100.0 * spot.y / height}%"
+    style.top="{100.0 * (spot.y - top_y) / height}%"
     on.click={game.make(:go_to(visitor))}
   >
     <span class="name">{visitor.label}</span>
