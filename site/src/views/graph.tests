@@ -182,3 +182,40 @@ test "the graph keeps what her meter showed, and is at awake just when she was" 
   expect tab.count(css(".morning .graph")) == 1 and line(tab) == shown
   expect steps_in_bands(tab) == steps_at_awake(tab)
 }
+
+test "on any phone, marks that are close in time don't hide each other's numbers" {
+  set_time_limit(120s)
+  tab = begin_night()
+  tab.click("Clock")
+  wait(2400ms)
+  tab.click("Stop")
+
+  // She wakes at 11:10 and 11:41 pm, and then gives up at 12:06 am.
+  tab.set_frame_rate(4)
+  wait(25s)
+  for (panel, count) in [(".so-far", 2), (".recording", 3)] {
+    for width in [320, 360, 430, 680, 800] {
+      tab.resize(width, 700)
+      marks = tab.bounding_boxes(css(".mark"))
+      expect marks.size == count
+      for index, mark in marks {
+        expect mark.y >= tab.bounding_box(css(panel)).y
+        expect not marks[..index].any(other => other.overlaps(mark))
+      }
+    }
+
+    neglect(tab)
+  }
+
+  // The second mark is lifted, and its stem runs from its middle down to its peak.
+  tab.resize(360, 700)
+  (mark, graph) = (tab.bounding_box(css(".mark", text: "2")), tab.bounding_box(css(".graph")))
+  stem = tab.bounding_box(css(".lifted-if-narrow .stem"))
+  expect (stem.x + stem.width / 2.0 - mark.x - mark.width / 2.0).abs() < 0.1
+  expect (stem.y - mark.y - mark.height / 2.0).abs() < 0.1 and stem.y + stem.height == graph.y
+
+  // With room for them all, each is on its peak.
+  tab.resize(1280, 700)
+  expect tab.count(css(".lifted-if-wide")) == 0
+    and percent_up(tab, ".lifted-if-narrow .mark") == 100
+}
