@@ -170,3 +170,12 @@ test "no run of random clicks breaks the page" {
   wait(2400ms)
   tab.run_random_steps(60)
 }
+
+test "no run of random clicks breaks the page while a visitor is outside" {
+  set_time_limit(120s)
+  tab = begin_night(:still, :open)
+  tab.set_frame_rate(5)
+  wait(25s)
+  expect tab.count(css(".outside")) == 1
+  tab.run_random_steps(60)
+}
