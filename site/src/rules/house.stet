@@ -34,6 +34,10 @@ pub fn House.thing(self, source: Source) -> edit Thing { @things[Int(source)] }
 
 // Moves on to this step of the night, and returns all that sounds during it.
 pub fn House.play(edit self, step: Size) -> Mix {
+  claim every source: Source {
+    if source.kind == :visitor { result.level(source) == 0 }
+  }
+
   slot = step % steps_per_bar
   if slot == 0 { @make_trouble(step / steps_per_bar) }
 

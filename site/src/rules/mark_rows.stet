@@ -8,6 +8,18 @@ const mark_height = 25
 // other rows are stacked above the graph. Each takes the lowest that the marks before it leave
 // free.
 pub fn rows_for(stirs: [Stir], mark_width: Int) -> List<Size> {
+  // No two marks are both in one row and too close.
+  claim result.size == stirs.size
+  claim every later in 0..stirs.size {
+    every earlier in 0..later {
+      result[earlier] != result[later]
+        or (stirs[earlier].step - stirs[later].step).abs() >= mark_width
+        or (result[later] == 0
+          and (percent_awake(stirs[earlier].unrest) - percent_awake(stirs[later].unrest)).abs()
+            >= 25)
+    }
+  }
+
   var rows = List<Size>()
   for stir in stirs {
     var row: Size = 0

@@ -1,5 +1,6 @@
 // One whole night: the house sounds, the sleeper listens, and the player goes from thing to thing.
 import ./floor_plan { Walker }
+import ./hearing { Beat }
 import ./house { House, Weather, bars_per_night }
 import ./memory { Memory }
 import ./outdoors { Outdoors, Visit, Windows }
@@ -34,8 +35,51 @@ pub type Night {
 }
   claim @sleeper.diary.size <= steps_per_night
   claim (@sleeper.diary.size - 1) * step_ms <= @elapsed_ms
+  // She hears a visitor at just the steps that were drawn for it, four notches loud.
+  claim every step, entry in @sleeper.diary {
+    every source in Source.all {
+      if source.kind == :visitor {
+        entry.beat.heard.level(source) == if @outdoors.has_call(source, step) { 40 } else { 0 }
+      }
+    }
+  }
+  // She never comes to expect a visitor to be louder than that.
+  claim every slot in 0..steps_per_bar { is_quiet_outside(@sleeper.memory.expected(slot)) }
+  // While she both expects and hears its hum at four notches, a visitor never startles her.
+  claim every entry in @sleeper.diary { hums_cover_visitors(entry.beat) }
+
+spec fn is_quiet_outside(mix: Mix) -> Bool {
+  every source in Source.all {
+    if source.kind == :visitor { mix.level(source) <= 40 }
+  }
+}
+
+spec fn hums_cover_visitors(beat: Beat) -> Bool {
+  covers(beat, :radio, :owl) and covers(beat, :fan, :dog) and covers(beat, :furnace, :train)
+}
+
+spec fn covers(beat: Beat, hum: Source, visitor: Source) -> Bool {
+  if beat.expected.level(hum) >= 40 and beat.heard.level(hum) >= 40 {
+    beat.startle(visitor) == 0
+  } else {
+    true
+  }
+}
+
+// No call takes the player by surprise: its visitor has been announced for all of the last eight
+// bars.
+pub proof fn a_call_has_its_whole_warning(night: Night, step: Size, source: Source, earlier: Size) {
+  require step < night.sleeper.diary.size and source.kind == :visitor
+  require night.sleeper.diary[step].beat.heard.level(source) > 0 and step - 64 <= earlier <= step
+  claim step >= 64
+    and night.outdoors.announced(earlier) is some(visit)
+    and visit.visitor == source
+    and visit.start <= step < visit.start + 64
+}
 
 pub fn Night.new(weather: Weather, seed: Int, windows: Windows = :shut) -> Night {
+  claim result.outdoors.windows == windows
+
   house = House(weather, seed)
   Night { house, outdoors: Outdoors(windows, seed), sleeper: Sleeper(used_to(house)) }
 }
@@ -66,6 +110,9 @@ pub fn Night.advance(edit self, ms: Size) {
   claim if @ending() is none { @sleeper.diary.size == @elapsed_ms / step_ms + 1 }
   claim @sleeper.diary.size >= old @sleeper.diary.size
     and @sleeper.diary[..old @sleeper.diary.size] == old @sleeper.diary
+
+  // Neither time nor a move changes the windows or what the visitors will do.
+  claim identical(@outdoors, old @outdoors)
 
   if @ending() is not none { return }
   @elapsed_ms += ms
@@ -100,6 +147,7 @@ pub fn Night.allows(self, move: Move) -> Bool {
 pub fn Night.make(edit self, move: Move) {
   // A move can reach the sleeper only through the sounds that follow from it.
   claim identical(@sleeper, old @sleeper)
+  claim identical(@outdoors, old @outdoors)
 
   if not @allows(move) { return }
   match move {

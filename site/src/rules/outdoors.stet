@@ -21,8 +21,13 @@ pub type Visit {
   pub readonly start: Size,
   bars: List<[Bool; steps_per_bar]>,
 }
+  // It lasts for eight bars, and calls on four steps of each.
+  claim @visitor.kind == :visitor and @start % 8 == 0 and @bars.size == 8
+  claim every bar in @bars { bar.count(is_call => is_call) == 4 }
 
 fn Visit.new(visitor: Source, start: Size, edit rng: Rng) -> Visit {
+  require visitor.kind == :visitor and start % steps_per_bar == 0
+
   var bars = List<[Bool; steps_per_bar]>()
   for _ in 0..bars_per_visit {
     var calls = [true, true, true, true, false, false, false, false]
@@ -43,8 +48,25 @@ fn Visit.calls_at(self, step: Size) -> Bool {
 }
 
 pub type Outdoors { pub readonly windows: Windows, pub readonly visits: List<Visit> }
+  // With the windows open each visitor comes once, at 12:30, 2:30 or 4:30 am. Otherwise none does.
+  claim @visits.size == if @windows == :open { 3 } else { 0 }
+  claim every index, visit in @visits { visit.start == 144 + 192 * index }
+  claim every later in 0..@visits.size {
+    every earlier in 0..later { @visits[earlier].visitor != @visits[later].visitor }
+  }
+
+// Whether this source is a visitor that was drawn to call at this step.
+pub spec fn Outdoors.has_call(self, source: Source, step: Int) -> Bool {
+  any visit in @visits {
+    visit.visitor == source
+      and visit.start <= step < visit.start + 64
+      and visit.bars[(step - visit.start) / 8][step % 8]
+  }
+}
 
 pub fn Outdoors.new(windows: Windows, seed: Int) -> Outdoors {
+  claim result.windows == windows
+
   if windows == :shut { return Outdoors { windows, visits: [] } }
 
   // The house draws from stream 0, so its troubles don't depend on the windows.
@@ -59,11 +81,22 @@ pub fn Outdoors.new(windows: Windows, seed: Int) -> Outdoors {
 
 // The visit that the player is being warned of, or that's under way.
 pub fn Outdoors.announced(self, step: Size) -> Visit? {
+  // Each visit is announced for the 64 steps before it and the 64 that it lasts, and only then.
+  claim every visit in @visits {
+    (result == some(visit)) == (visit.start - 64 <= step < visit.start + 64)
+  }
+
+  claim if result is some(visit) { @visits.has(visit) }
+
   @visits.first_where(visit => visit.start - steps_of_notice <= step < visit.end())
 }
 
 // Adds any call at this step to the sounds of the house.
 pub fn Outdoors.mixed_with(self, take sounds: Mix, step: Size) -> Mix {
+  claim every source: Source {
+    result.level(source) == if @has_call(source, step) { 40 } else { (old sounds).level(source) }
+  }
+
   for visit in @visits {
     if visit.calls_at(step) { sounds.set(visit.visitor, call_loudness) }
   }

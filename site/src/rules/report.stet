@@ -89,6 +89,10 @@ pub fn music_percent(diary: [Entry]) -> Int {
 
 // The visits whose first step has sounded.
 pub fn visits_begun(night: Night) -> List<Visit> {
+  claim every visit in night.outdoors.visits {
+    result.has(visit) == (visit.start < night.sleeper.diary.size)
+  }
+
   night.outdoors.visits.filter(visit => visit.start < night.sleeper.diary.size)
 }
 
@@ -96,6 +100,9 @@ pub fn visits_begun(night: Night) -> List<Visit> {
 pub data Tally { calls: Int, startles: Int }
 
 pub fn tally(diary: [Entry], visitor: Source) -> Tally {
+  claim result.calls == diary.count(entry => entry.beat.heard.level(visitor) > 0)
+  claim 0 <= result.startles <= result.calls
+
   calls = diary.filter(entry => entry.beat.heard.level(visitor) > 0)
 
   // Nothing adds to her unrest while she lies awake, but the step that wakes her does.

@@ -65,6 +65,8 @@ pub type Sleeper {
   claim every entry in @diary {
     entry.is_awake or entry.unrest >= Source.all.sum(source => Int(entry.beat.startle(source)))
   }
+  // Only a rhythm is ever part of the music.
+  claim every entry in @diary { entry.voices.all(voice => voice.kind == :rhythm) }
   // Her awakenings are just the steps at which her unrest reached the limit.
   claim every stir in @stirs.awakenings { 0 <= stir.step < @diary.size }
   claim every step in 0..@diary.size {
@@ -276,6 +278,7 @@ fn react(edit unrest: Unrest, beat: Beat, voice_count: Size) {
   unrest.ease(relief(unrest.total, voice_count))
   spec eased = unrest
   for index, source in Source.all {
+    invariant unrest.total == eased.total + Source.all[..index].sum(done => Int(beat.startle(done)))
     invariant every other: Cause {
       unrest.share_of(other)
         == eased.share_of(other)

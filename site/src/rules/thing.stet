@@ -46,10 +46,14 @@ pub type Thing {
   // A crash or a bump that's still dying away.
   ringing: Loudness = 0,
 }
+  // A visitor is no thing, so nothing can tend it or bump it.
+  claim @source.kind != :visitor
   // Whatever is said to be getting louder has room to.
   claim @steps_until_swell is none or @level < top_level(@source.kind)
 
 pub fn Thing.new(source: Source, level: Loudness = 0) -> Thing {
+  require source.kind != :visitor
+
   Thing { source, level, is_dormant: source.kind == :rhythm and level == 0 }
 }
 
