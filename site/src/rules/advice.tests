@@ -1,5 +1,6 @@
 import ./good_ghost { follow_advice }
 import ./night { Move, thing_in }
+import ./report { Tally, players, tally }
 
 // The condition that a thing is left in by each move and the wait that follows it.
 fn conditions(source: Source, moves: [(Move, Size)]) -> List<Condition> {
@@ -190,6 +191,8 @@ test "a fan that covers the dog drowns the radiator, until that's made louder th
   }
 
   expect condition_of(night, :fan) == :no_longer_needed
+  expect tally(night.sleeper.diary, :dog) == Tally { calls: 32, startles: 0 }
+  expect not players(night.sleeper.diary).has(:dog)
 }
 
 test "with the windows shut, a drowned rhythm's advice is as it was" {

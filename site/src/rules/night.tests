@@ -225,3 +225,18 @@ test "whatever the player does, the windows add the visitors' calls and change n
       == Outdoors(:open, seed).mixed_with(shut.sleeper.diary[step].beat.heard, step)
   }
 }
+
+test "a dog that nobody covers wakes her, and is named as the cause" {
+  var night = follow_advice(:still, 8, 400, :open, until: 79)
+  expect night.outdoors.visits[0].visitor == :dog
+  while night.step() < 208 {
+    for thing in copy night.house.things {
+      if thing.is_troubled() { night.house.thing(thing.source).turn_to(0) }
+    }
+
+    night.advance(step_ms)
+  }
+
+  expect night.sleeper.stirs.awakenings.map(stir => stir.cause.describe())
+    == ["an unexpected bark from the dog"]
+}
