@@ -89,6 +89,7 @@ pub fn music_percent(diary: [Entry]) -> Int {
 
 // The visits whose first step has sounded.
 pub fn visits_begun(night: Night) -> List<Visit> {
+  claim every visit in result { night.outdoors.visits.has(visit) }
   claim every visit in night.outdoors.visits {
     result.has(visit) == (visit.start < night.sleeper.diary.size)
   }
