@@ -54,9 +54,14 @@ each visit, and the morning says how many of its calls startled her.
 | She hears the same events as the player. | Her diary records what she heard, and a step's notes are those sounds, once each and just as loud. The speaker is given only the notes of a step of her diary, and none while it's muted. Given a step, the synthesizer plays each of its notes. Beginning, resuming and listening each switch the speaker on. A move changes nothing in her by itself. | That each step is sent once and on time, that the night waits while the sound is suspended, and that the speaker passes each step on whole. That sound comes out, and that each source is audible and grows with its loudness. |
 | She learns whatever repeats. | She learns every step, awake or asleep. A sound or a silence that's just as it was a bar ago closes at least two fifths of the gap to what she expects, and nothing overshoots. Only a hum can raise what she expects at a step where it was silent a bar ago. | That the gap is gone within nine repeats, and that she goes to bed knowing the clock. |
 | A sound masks only others in its own pitch range. | Nothing in another range changes a startle. A steady sound hides any change in its range that's no louder. Nothing is wholly hidden except by a sound that she both expected and heard, and that's at least as loud. Masking never makes a startle worse. Each note's pitch is in its source's range. | Which sources are in each range, and that most of each one's energy really is there, at its lowest note and its highest. |
+| A visitor calls only during its visit, after its whole warning, and no move changes its calls. | With the windows open, three different visitors come, at 12:30, 2:30 and 4:30 am, each with four calls in each of eight bars. She hears a visitor at just those steps, four notches loud, and neither time nor a move changes them. Each visit counts as announced from 40 minutes before it until it ends, and only then. | That the order and the steps are drawn afresh, that the page shows the warning, and all of the advice. |
+| A hum at four notches covers its visitor. | At any step of any night, if she both expects and hears the hum at four notches or more, its visitor doesn't startle her, by a call or by a silence. | That following the advice gets it there in time. |
+| A visitor is never part of the music. | Only a rhythm is ever in the music, has a lane or counts toward the percentage. | Drawing the lanes. |
+| With the windows shut, a night is as it always was. | She hears no visitor. | That 54 nights have the same notes, unrest, music, marks and stars as before the windows could open. |
+| The report gives each visit that began. | A visit is included just when its first step has sounded, and its count of calls is those that she heard. | How many of them startled her, the line's words and the shading. |
 | Each awakening names one cause. | She wakes exactly when her unrest reaches the limit. Each startle is put down to its own source, as a sound if there was more than she expected and as a silence if less. The one cause that's named has a share of that unrest, and no other has more. It never changes afterward. | That the oldest startles wear off first, who wins a tie, and what the page then says. |
 | Three awakenings end the night. | Each one keeps her awake for 32 steps. She gives up exactly at the third, and hears nothing after it. Otherwise she hears each step as its time comes, and the night ends after all 672. Time stops in a night that has ended. | That the report follows, and what its headline says. |
-| The graph shows every near awakening. | Every step at which she's halfway to waking or more has a mark in the same spell that's at least as high, and no spell has two. So each unbroken stretch in which her unrest is 50% or more, and reaches 70%, has exactly one mark, at its peak. Each mark has the unrest that she really had at its step, and the list has them all, in order. | The cause of a near awakening, which of two equal peaks is marked, and drawing the marks. |
+| The graph shows every near awakening. | Every step at which she's halfway to waking or more has a mark in the same spell that's at least as high, and no spell has two. So each unbroken stretch in which her unrest is 50% or more, and reaches 70%, has exactly one mark, at its peak. Each mark has the unrest that she really had at its step, and the list has them all, in order. No two marks that would overlap at a given size are put in the same row. | The cause of a near awakening, which of two equal peaks is marked, and drawing the marks, clear of each other on a screen that's 320 pixels wide or more. |
 | The graph shows what her meter showed, and is at "awake" exactly when she is. | A step's height is 100% exactly when she's awake at that step. Otherwise it's her unrest as a share of the limit, rounded down. Her meter is the latest height, and hearing a new step changes no earlier one. The red bands' stretches are just the steps that she was awake. | That the meter and both graphs draw those heights and stretches. |
 | Each star is earned when its label says. | There's one for reaching six. With that, there's one if she was never awake, and one for 75% music or more. The share of music is counted from each rhythm's first sound, and rounded down. | Which rhythms are in the music at each step, and showing and keeping the stars. |
 
@@ -66,7 +71,8 @@ a noise that's getting louder has room to. Otherwise walking, the weather and th
 tested.
 
 A separate model, in plain_sleeper.tests, rebuilds whole nights from the played notes alone, in each
-kind of weather. The morning's graph, causes, figures and stars are compared with it.
+kind of weather, with the windows shut and open. The morning's graph, causes, figures and stars are
+compared with it, and so is the number of calls that startled her.
 
 The scripts in site/test record the waveform in Chromium. night_aloud.mjs plays the built page, and
 each_sound.mjs plays every source alone through the real speaker. They render into memory, with
@@ -91,6 +97,13 @@ another browser, and nobody has yet judged the sound by ear.
 - A rhythm is in the music when it's at least two notches loud, not drowned out and close to what
   she expects. Each one helps her settle. "Music" is the share of their time that the rhythms spent
   that way, counted from the first sound of each.
+- A mark that would hide another is lifted above the graph, on a stem that rises from its peak.
+- A visitor's familiar calls mask the rhythms in its range, as any familiar sound does. A rhythm that
+  they hide is shown as "settling in", since there's no hum to lower.
+- A hum is "no longer needed" for as long as it has been on ever since its visitor left. If it stops
+  and is turned on again, it's an ordinary hum. N doesn't go to it, since it has no red flag.
+- A call that comes while she lies awake counts among a visit's calls, but doesn't startle her. The
+  one that wakes her does. A missing call may add to her unrest, but isn't counted as a call.
 - She earns her stars even if she's awake at six, since only a third awakening loses the night.
 - The second half of a double click on Nudge is never a bump, if it comes within half a second.
   Each pulse puts only one of a thing's beats right, but a nudge of another thing always counts.
@@ -101,7 +114,7 @@ another browser, and nobody has yet judged the sound by ear.
   start it, and pauses if that lasts a second. A replay waits likewise, and then stops. If the sound
   never starts, the pause offers to carry on muted.
 - The browser keeps your best stars for each night, with the windows shut and with them open. A
-  reload abandons the night in progress, and shuts the windows.
+  reload abandons the night in progress, and shuts the windows. "Choose a night" leaves them be.
 
 ## The code
 
@@ -110,5 +123,6 @@ game.stet runs it, audio/ plays it, picture/ draws the house and views/ has the 
 
 The page uses Stet's look, icons, dialog, tooltips and shortcuts. It leaves out extra/data_table,
 since the morning's list is a few sentences that are numbered to match the graph, and toasts, since
-an awakening is announced beside her face and a toast would cover the game on a phone. The three
-nights are buttons and not tabs, since they choose a setting and have no panels.
+an awakening is announced beside her face and a toast would cover the game on a phone. For that
+reason a visitor's notice is a strip of its own too. The three nights are buttons and not tabs,
+since they choose a setting and have no panels.
