@@ -22,6 +22,7 @@ Pick anything in the house to tiptoe over to it. Whatever needs you has a red fl
 | Softer, Louder | Stops a new noise from swelling. Small changes startle least | ↓ ↑ |
 | Nudge | Puts one stray beat back in time, if the two lights are meeting | Space |
 | Catch it, Keep it going | Saves the pan from falling, or the clock from running down | Space |
+| Let it fade | Turns off a hum that's no longer needed, too slowly to disturb her | Space |
 | Stop | Silences a thing at once, which she may not thank you for | X |
 
 The radio covers high sounds, the fan middle ones and the furnace low ones, but each drowns the
@@ -43,8 +44,14 @@ an order that's drawn for the night, at 12:30, 2:30 and 4:30 am, and stay for 40
 A visitor calls on four steps of each bar, drawn afresh, four notches loud. She hears it as she does
 a rhythm, but it can't be tended and is never part of the music. It's announced 40 minutes ahead,
 and picking it takes you to its hum, which is "needed" until it's at four notches. The hum drowns
-the music in its range, so lower it afterward, or make the rhythms louder than it. The graphs shade
-each visit, and the morning says how many of its calls startled her.
+the music in its range, so let it fade afterward, or make the rhythms louder than it. The graphs
+shade each visit, and the morning says how many of its calls startled her.
+
+Once its visitor has gone, a hum is "no longer needed", and N leads to it when nothing has a red
+flag. Of two, that's the louder, or else the one whose visitor left first. Press "Let it fade" there,
+and you're free to go. It reads "fading", never gets louder or becomes "about to stop", and is off
+within an hour. Softer, Louder or Stop ends the fade. A hum that's already about to stop has to be
+kept going first.
 
 ## The rules, and how they're checked
 
@@ -101,7 +108,10 @@ another browser, and nobody has yet judged the sound by ear.
 - A visitor's familiar calls mask the rhythms in its range, as any familiar sound does. A rhythm that
   they hide is shown as "settling in", since there's no hum to lower.
 - A hum is "no longer needed" for as long as it has been on ever since its visitor left. If it stops
-  and is turned on again, it's an ordinary hum. N doesn't go to it, since it has no red flag.
+  and is turned on again, it's an ordinary hum.
+- N and the link lead to such a hum only when there's no red flag at all, even on the thing that the
+  ghost is at or heading for. They pass over the hum that it's at or heading for.
+- Softer and Louder take a fading hum to the next whole notch below or above where it has got to.
 - A call that comes while she lies awake counts among a visit's calls, but doesn't startle her. The
   one that wakes her does. A missing call may add to her unrest, but isn't counted as a call.
 - She earns her stars even if she's awake at six, since only a third awakening loses the night.
