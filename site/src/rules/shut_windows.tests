@@ -11,7 +11,7 @@ import ./report { music_percent, stars }
 import ./tune { notes_for }
 
 // Covers every note, her unrest and the music at each step, and then the marks and the stars.
-fn digest(nights: [Night]) -> Text {
+pub fn digest(nights: [Night]) -> Text {
   var hash = Sha256()
   for night in nights {
     for step, entry in night.sleeper.diary {
@@ -30,9 +30,9 @@ fn digest(nights: [Night]) -> Text {
 }
 
 // Goes from thing to thing, and makes any moves there, which turns the hums on too.
-fn fumble(weather: Weather, seed: Int) -> Night {
+pub fn fumble(take night: Night, seed: Int) -> Night {
   moves: List<Move> = [:hurry, :softer, :louder, :louder, :stop, :nudge, :rescue]
-  var night = Night(weather, seed), rng = random.new(seed)
+  var rng = random.new(seed)
   while night.ending() is none {
     if rng.chance(0.1) {
       night.make(:go_to(destinations[rng.below(destinations.size)]))
@@ -53,5 +53,5 @@ test "with the windows shut, a night sounds and scores as it always has" {
     (Weather.gale, "19f101aae1a5be0c", "f3272f6419089eca"),
   )
   expect digest(List.filled_by(6, seed => follow_advice(weather, seed, 400 + 500 * seed))) == tended
-  expect digest(List.filled_by(12, seed => fumble(weather, seed))) == fumbled
+  expect digest(List.filled_by(12, seed => fumble(Night(weather, seed), seed))) == fumbled
 }
