@@ -19,6 +19,7 @@ pub table Condition | words: Str       | is_trouble: Bool = false {
   faint             | "too faint"
   drowned           | "drowned out"
   no_longer_needed  | "no longer needed"
+  fading            | "fading"
   covering          | "covering"
   off               | "off"
   quiet             | "quiet"
@@ -34,11 +35,12 @@ pub fn condition_of(night: Night, source: Source) -> Condition {
   if thing.is_swelling() { return :swelling }
   if thing.is_out_of_time() { return :out_of_time }
   if visitor_to_cover(night, source) is not none and thing.level < call_loudness { return :needed }
-  if thing.is_on() and is_left_on(night, source) { return :no_longer_needed }
+  if night.can_fade(thing) { return :no_longer_needed }
+  if thing.is_fading() { return :fading }
 
   is_familiar = (thing.level - accustomed_level(night, source)).abs() <= notch / 2
   if not thing.is_on() {
-    return if is_familiar { :off } else { :missed }
+    return if is_familiar or thing.has_faded() { :off } else { :missed }
   }
 
   if not is_familiar { return :unfamiliar }
@@ -52,17 +54,6 @@ pub fn condition_of(night: Night, source: Source) -> Condition {
 fn visitor_to_cover(night: Night, source: Source) -> Source? {
   visitor = (try night.announced_visit()).visitor
   if hum_of(visitor.range) == source { visitor } else { none }
-}
-
-// Whether this hum has sounded ever since its visitor left. One that's been turned on again is
-// there for some other reason.
-fn is_left_on(night: Night, source: Source) -> Bool {
-  diary = night.sleeper.diary
-  night.outdoors.visits.any(
-    visit => hum_of(visit.visitor.range) == source
-      and visit.end() < diary.size
-      and diary[visit.end()..].all(entry => entry.beat.heard.level(source) > 0)
-  )
 }
 
 fn drowns(hum: Thing, rhythm: Thing) -> Bool {
@@ -111,6 +102,7 @@ pub fn what_to_do(night: Night, source: Source) -> Text {
     :drowned => "A hum in the {range} range covers it, so it’s no part of the music."
     :no_longer_needed =>
       "Its visitor has gone. Lower it a notch at a time, and let the music through."
+    :fading => "It’s dying away too slowly to disturb her. You can leave it now."
     :covering => "It hides any softer {range} sound from her, including the musical ones."
     :off if source.kind == :hum => "Its {source.noise} covers {range} sounds only. Raise it slowly."
     :off => "Turn it up a notch at a time to bring it back into the music."

@@ -80,7 +80,7 @@ test "the gale can be slept through" {
 }
 
 // A still night that has been tended as the page advises, up to this step.
-fn open_night(order: [Source], step: Size) -> Night {
+pub fn open_night(order: [Source], step: Size) -> Night {
   var seed = 0
   while Night(:still, seed, :open).outdoors.visits.map(visit => visit.visitor) != order {
     seed += 1

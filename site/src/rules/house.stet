@@ -60,7 +60,7 @@ fn House.make_trouble(edit self, bar: Size) {
 fn can_go_wrong(thing: Thing) -> Bool {
   is_in_play = match thing.source.kind {
     :rhythm => not thing.is_dormant
-    :hum => thing.is_on()
+    :hum => thing.is_on() and not thing.is_fading()
     :accident => thing.source != :floor
     :visitor => false
   }

@@ -6,7 +6,7 @@ import ./memory { Memory }
 import ./outdoors { Outdoors, Visit, Windows }
 import ./sleeper { Sleeper }
 import ./sounds { Mix, Source, hum_of, step_ms, steps_per_bar }
-import ./thing { Thing, notch }
+import ./thing { Thing }
 
 pub const steps_per_night = bars_per_night * steps_per_bar
 
@@ -20,7 +20,7 @@ const double_click_ms = 500
 
 pub type Ending = dawn | gave_up
 
-pub type Move = go_to(Source) | hurry | softer | louder | stop | nudge | rescue
+pub type Move = go_to(Source) | hurry | softer | louder | stop | nudge | rescue | let_fade
 
 // The player's latest nudge, and the pulse that it was nearest to.
 pub data Nudge { source: Source, at_ms: Size, pulse: Int, is_on_time: Bool }
@@ -129,6 +129,23 @@ pub fn Night.step(self) -> Size { max(0, @sleeper.diary.size - 1) }
 
 pub fn Night.announced_visit(self) -> Visit? { @outdoors.announced(@step()) }
 
+// Whether this is a hum that has been left on since its visitor went, with nothing else to be done
+// about it.
+pub fn Night.can_fade(self, thing: Thing) -> Bool {
+  thing.is_on() and not thing.is_troubled() and not thing.is_fading() and @is_left_on(thing.source)
+}
+
+// Whether this hum has sounded ever since its visitor left. One that's been turned on again is
+// there for some other reason.
+fn Night.is_left_on(self, source: Source) -> Bool {
+  diary = @sleeper.diary
+  @outdoors.visits.any(
+    visit => hum_of(visit.visitor.range) == source
+      and visit.end() < diary.size
+      and diary[visit.end()..].all(entry => entry.beat.heard.level(source) > 0)
+  )
+}
+
 fn Night.thing_in_reach(self) -> Thing? { @house.thing(try @walker.reached()) }
 
 pub fn Night.allows(self, move: Move) -> Bool {
@@ -141,6 +158,7 @@ pub fn Night.allows(self, move: Move) -> Bool {
     :louder => reached is some(thing) and not thing.is_dormant and not thing.is_at_top()
     :nudge => reached is some(thing) and thing.is_out_of_time()
     :rescue => reached is some(thing) and thing.countdown is not none
+    :let_fade => reached is some(thing) and @can_fade(thing)
   }
 }
 
@@ -154,20 +172,16 @@ pub fn Night.make(edit self, move: Move) {
     :go_to(source) if source.kind == :visitor => @walker.head_for(hum_of(source.range))
     :go_to(source) => @walker.head_for(source)
     :hurry => @walker.toggle_hurry()
-    :softer => @turn_by(-notch)
-    :louder => @turn_by(notch)
+    :softer => @house.thing(@reached()).turn_down()
+    :louder => @house.thing(@reached()).turn_up()
     :stop => @house.thing(@reached()).turn_to(0)
     :nudge => @nudge()
     :rescue => @house.thing(@reached()).rescue()
+    :let_fade => @house.thing(@reached()).let_fade()
   }
 }
 
 fn Night.reached(self) -> Source { @walker.reached() else panic("nothing is in reach") }
-
-fn Night.turn_by(edit self, change: Int) {
-  edit thing = @house.thing(@reached())
-  thing.turn_to(thing.level + change)
-}
 
 // A nudge off the pulse bumps the thing.
 fn Night.nudge(edit self) {

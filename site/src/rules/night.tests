@@ -10,6 +10,16 @@ expect [0, 95, 96, 200, 672].map(step => time_at(step))
 // Lets a test set a thing up, as the weather or a ghost who's everywhere at once might.
 pub fn thing_in(night: Night, source: Source) -> edit Thing { night.house.thing(source) }
 
+// Goes on to this step with nothing new going wrong, by having the house play its first bar over
+// and over.
+pub fn keep_calm(edit night: Night, last_step: Size) {
+  for step in night.sleeper.diary.size..=last_step {
+    night.elapsed_ms = step * step_ms
+    night.walker.walk(0.3)
+    night.sleeper.hear(night.outdoors.mixed_with(night.house.play(step % steps_per_bar), step))
+  }
+}
+
 // The player has reached this thing 2.4 seconds in, on the pulse when the radiator starts.
 fn standing_at(source: Source) -> Night {
   var night = Night(:still, 1)
@@ -214,6 +224,9 @@ test "whatever the player does, the windows add the visitors' calls and change n
   var shut = Night { ..open, outdoors: Outdoors(:shut, seed) }
   for (move, wait_ms) in moves + [(:hurry, 1199)] {
     if open.ending() is not none or shut.ending() is not none { break }
+
+    // No hum can be left to fade with the windows shut, so that's done by hand.
+    if move == :let_fade and open.allows(move) { shut.house.thing(shut.reached()).let_fade() }
     open.make(move)
     shut.make(move)
     open.advance(3 * wait_ms)

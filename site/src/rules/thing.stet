@@ -8,6 +8,11 @@ pub const notch = 10
 const starting_level = 40
 const bump_loudness = 30
 
+// A fade takes a twentieth of a notch off a hum each step. That's as fast as she can follow, with a
+// startle too slight to show on her meter. It lasts an hour at most.
+const fade_steps_per_level = 2
+const longest_fade_steps = 12 * steps_per_bar
+
 pub table top_level(kind: Kind) -> Loudness {
   :rhythm               => 70
   :hum                  => 50
@@ -42,6 +47,8 @@ pub type Thing {
   pub readonly countdown: Int? = none,
   steps_between_swells: Int = 0,
   steps_until_swell: Int? = none,
+  // This stays at 0 once a fade has run its course, until the hum is turned on again.
+  pub readonly fade_steps_left: Size? = none,
   strikes: List<Slot> = [],
   // A crash or a bump that's still dying away.
   ringing: Loudness = 0,
@@ -60,6 +67,10 @@ pub fn Thing.new(source: Source, level: Loudness = 0) -> Thing {
 pub fn Thing.is_on(self) -> Bool { @level > 0 }
 
 pub fn Thing.is_swelling(self) -> Bool { @steps_until_swell is not none }
+
+pub fn Thing.is_fading(self) -> Bool { @is_on() and @fade_steps_left is not none }
+
+pub fn Thing.has_faded(self) -> Bool { not @is_on() and @fade_steps_left is not none }
 
 pub fn Thing.is_at_top(self) -> Bool { @level >= top_level(@source.kind) }
 
@@ -88,11 +99,23 @@ pub fn Thing.rescue(edit self) { @countdown = none }
 
 pub fn Thing.nudge(edit self) { @strays = max(0, @strays - 1) }
 
+// The hum lingers for a bar first, since she may still be listening for the visitor that it
+// covered. At five notches it has neither the time for that nor the need.
+pub fn Thing.let_fade(edit self) {
+  @fade_steps_left = min(steps_per_bar + @level * fade_steps_per_level, longest_fade_steps)
+}
+
+// These go to the next whole notch, since a fading hum may be between two.
+pub fn Thing.turn_down(edit self) { @turn_to((@level.ceil_div(notch) - 1) * notch) }
+
+pub fn Thing.turn_up(edit self) { @turn_to((@level / notch + 1) * notch) }
+
 // A thing that's turned off is still out of time when it's turned on again.
 pub fn Thing.turn_to(edit self, level: Int) {
   if @is_dormant { return }
   @level = level.clamp(0, top_level(@source.kind))
   @steps_until_swell = none
+  @fade_steps_left = none
   if not @is_on() and @source.kind != :accident { @countdown = none }
 }
 
@@ -101,6 +124,7 @@ pub fn Thing.play(edit self, slot: Slot, edit rng: Rng) -> Loudness {
   if slot == 0 { @choose_strikes(edit rng) }
   if count_down(edit @steps_until_swell) { @swell() }
   if count_down(edit @countdown) { @give_way() }
+  @fade()
 
   is_sounding = @source.kind == :hum or @strikes.has(slot)
   loudness = min(100, @ringing + (if is_sounding { @level } else { 0 }))
@@ -122,6 +146,13 @@ fn Thing.swell(edit self) {
 
 fn Thing.start_next_swell(edit self) {
   if not @is_at_top() { @steps_until_swell = @steps_between_swells }
+}
+
+fn Thing.fade(edit self) {
+  steps = @fade_steps_left else return
+  if steps == 0 { return }
+  @fade_steps_left = steps - 1
+  @level = min(@level, (steps - 1) / fade_steps_per_level)
 }
 
 fn Thing.give_way(edit self) {

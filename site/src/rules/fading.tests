@@ -1,0 +1,169 @@
+// Letting a hum fade. The dog's visit ends at step 400, which is 3:10 am, and an hour is 96 steps.
+import ./advice { Condition, condition_of, open_night }
+import ./house { House }
+import ./memory { Memory }
+import ./night { Move, Night, keep_calm, thing_in, time_at }
+import ./sleeper { Sleeper }
+import ./sounds { Mix, Source, hum_of }
+
+expect [392, 408, 424, 504, 512, 520].map(step => time_at(step))
+  == ["3:05 am", "3:15 am", "3:25 am", "4:15 am", "4:20 am", "4:25 am"]
+
+// The dog came at 2:30 am, and the fan is at four notches.
+fn at_the_fan(step: Int) -> Night {
+  var night = open_night([:owl, :dog, :train], 335)
+  thing_in(edit night, :radiator).turn_to(30)
+  night.make(:go_to(:fan))
+  keep_calm(edit night, step)
+  expect night.walker.reached() == :fan and night.heard(:fan) == 40
+  night
+}
+
+fn Night.heard(self, source: Source) -> Int { @sleeper.diary[@step()].beat.heard.level(source) }
+
+test "a fan that's left to fade at 3:15 reads fading until it's off, which it is by 4:15" {
+  var night = at_the_fan(408)
+  expect condition_of(night, :fan) == :no_longer_needed
+  night.make(:let_fade)
+  expect condition_of(night, :fan) == :fading and not Condition.fading.is_trouble
+  expect not night.allows(:let_fade)
+  night.make(:go_to(:clock))
+  for step in 409..=504 {
+    before = night.heard(:fan)
+    keep_calm(edit night, step)
+    expect before - 1 <= night.heard(:fan) <= before
+    expect condition_of(night, :fan) == if night.heard(:fan) > 0 { :fading } else { :off }
+  }
+
+  expect night.heard(:fan) == 0 and night.house.thing(:fan).level == 0
+}
+
+test "a hum can't be left to fade while its visitor is there, or from across the room" {
+  var night = at_the_fan(each(392, 399))
+  expect not night.allows(:let_fade)
+  keep_calm(edit night, 400)
+  expect night.allows(:let_fade)
+  night.make(:go_to(:clock))
+  keep_calm(edit night, 401)
+  night.make(:go_to(:fan))
+  night.make(:let_fade)
+  expect condition_of(night, :fan) == :no_longer_needed
+}
+
+test "with the windows shut, a fan at four notches can never be left to fade" {
+  var night = Night(:still, 1)
+  night.make(:go_to(:fan))
+  keep_calm(edit night, 7)
+  for _ in 0..4 { night.make(:louder) }
+  for step in 8..671 {
+    keep_calm(edit night, step)
+    expect night.heard(:fan) == 40 and not night.allows(:let_fade)
+  }
+
+  expect night.ending() is none
+}
+
+test "a radiator that the fan drowned is back in the music by 4:20" {
+  var night = at_the_fan(408)
+  expect night.house.thing(:radiator).level == 30 and condition_of(night, :radiator) == :drowned
+  night.make(:let_fade)
+
+  // It comes back as the fan goes, and doesn't wait until that's off.
+  keep_calm(edit night, 440)
+  expect condition_of(night, :radiator) == :singing and condition_of(night, :fan) == :fading
+  keep_calm(edit night, 512)
+  expect condition_of(night, :radiator) == :singing
+}
+
+test "Softer, Louder or Stop at 3:25 ends the fade, and leaves the fan on a whole notch" {
+  (move, level) = each((Move.louder, 40), (Move.softer, 30), (Move.stop, 0))
+  var night = at_the_fan(408)
+  night.make(:let_fade)
+  keep_calm(edit night, 424)
+  expect night.heard(:fan) == 36
+  night.make(move)
+  expect condition_of(night, :fan) == if level > 0 { :no_longer_needed } else { :missed }
+  for step in 425..=520 {
+    keep_calm(edit night, step)
+    expect night.heard(:fan) == level
+  }
+}
+
+test "a fan that's about to stop has to be kept going before it can fade" {
+  var night = at_the_fan(408)
+  thing_in(edit night, :fan).falter(32)
+  night.make(:let_fade)
+  expect condition_of(night, :fan) == :stopping
+  night.make(:rescue)
+  expect condition_of(night, :fan) == :no_longer_needed and night.house.thing(:fan).level == 40
+  night.make(:let_fade)
+  expect condition_of(night, :fan) == :fading
+}
+
+test "a fan that has faded is an ordinary hum when it's turned on again" {
+  var night = at_the_fan(408)
+  night.make(:let_fade)
+  keep_calm(edit night, 504)
+  night.make(:louder)
+  keep_calm(edit night, 540)
+  expect night.heard(:fan) == 10 and condition_of(night, :fan) == :covering
+}
+
+test "the weather leaves a fading hum alone, though it stops others" {
+  (is_fading, stops) = each((true, false), (false, true))
+  var has_faltered = false
+  for seed in 0..20 {
+    var house = House(:gale, seed)
+    house.thing(:fan).turn_to(50)
+    if is_fading { house.thing(:fan).let_fade() }
+    for step in 0..96 {
+      _ = house.play(step)
+      if house.thing(:fan).countdown is not none { has_faltered = true }
+    }
+  }
+
+  expect has_faltered == stops
+}
+
+// Someone who's used to this house. Playing its first bar over and over keeps the weather out.
+fn settled_in(take house: House) -> Sleeper {
+  var bar = [Mix.silence(); 8]
+  for slot in 0..8 { bar[slot] = house.play(slot) }
+  Sleeper(Memory.of(bar))
+}
+
+test "in a steady house, no fade raises her meter, even two at once with no music to lull her" {
+  set_time_limit(120s)
+  (hums, clock) = each(([Source.fan, :furnace][..], 0), ([Source.radio, :fan, :furnace][..], 60))
+  (level, first_step) = (each(10, 20, 30, 40, 50), each(8..16))
+  var house = House(:still, 1)
+  house.thing(:clock).turn_to(clock)
+  for hum in hums { house.thing(hum).turn_to(level) }
+  var ida = settled_in(house)
+  for step in 0..first_step + 128 {
+    for hum in hums {
+      if step == first_step { house.thing(hum).let_fade() }
+      if step == first_step + 96 { expect not house.thing(hum).is_on() }
+    }
+
+    ida.hear(house.play(step % 8))
+    expect ida.wakefulness() == 0
+  }
+}
+
+test "nor does one that begins just as its visitor leaves, while she's still listening for it" {
+  (visitor, level) = (each(Source.owl, Source.dog, Source.train), each(40, 50))
+  hum = hum_of(visitor.range)
+  var house = House(:still, 1)
+  house.thing(hum).turn_to(level)
+  var ida = settled_in(house)
+
+  // At worst it called on the same step of every bar. Here it does on all of them.
+  for step in 0..192 {
+    var heard = house.play(step % 8)
+    if step < 64 { heard.set(visitor, 40) }
+    ida.hear(heard)
+    if step == 64 { house.thing(hum).let_fade() }
+    expect ida.wakefulness() == 0
+  }
+}
