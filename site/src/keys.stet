@@ -3,19 +3,20 @@ import widgets/shortcuts { Command, Keys, Listener }
 import ./game { Phase }
 import ./rules/advice { most_urgent }
 import ./rules/floor_plan { destinations }
+import ./rules/night { Move }
 import ./rules/sounds { Source }
 
-pub table Shortcut | label: Str                   | keys: Keys {
-  next_trouble     | "Go to the next trouble"     | "n"
-  hurry            | "Hurry or tiptoe"            | "h"
-  previous_thing   | "Previous thing"             | "left"
-  next_thing       | "Next thing"                 | "right"
-  softer           | "Softer"                     | "down"
-  louder           | "Louder"                     | "up"
-  act              | "Nudge, catch or keep going" | "space"
-  stop             | "Stop it"                    | "x"
-  pause            | "Pause or carry on"          | "p"
-  mute             | "Mute"                       | "m"
+pub table Shortcut | label: Str                             | keys: Keys {
+  next_trouble     | "Go to the next trouble"               | "n"
+  hurry            | "Hurry or tiptoe"                      | "h"
+  previous_thing   | "Previous thing"                       | "left"
+  next_thing       | "Next thing"                           | "right"
+  softer           | "Softer"                               | "down"
+  louder           | "Louder"                               | "up"
+  act              | "Nudge, catch, keep going or let fade" | "space"
+  stop             | "Stop it"                              | "x"
+  pause            | "Pause or carry on"                    | "p"
+  mute             | "Mute"                                 | "m"
 }
 
 pub const commands = Shortcut.all[..].map(id => Command { id, label: id.label, keys: id.keys })
@@ -27,6 +28,9 @@ table works_in(shortcut: Shortcut, phase: Phase) -> Bool {
   :mute  | :paused or :morning => true
   _      | _                   => false
 }
+
+// Space makes the first of these that's allowed, as the main button does.
+const main_moves: List<Move> = [:rescue, :nudge, :let_fade]
 
 var listener = Listener()
 
@@ -51,7 +55,7 @@ fn run(shortcut: Shortcut) {
     :next_thing => game.make(:go_to(neighbor(goal else :clock, 1)))
     :softer => game.make(:softer)
     :louder => game.make(:louder)
-    :act => game.make(if game.tonight.allows(:rescue) { :rescue } else { :nudge })
+    :act => game.make(main_moves.first_where(move => game.tonight.allows(move)) else return)
     :stop => game.make(:stop)
     :pause => if game.phase == :paused { game.resume() } else { game.pause() }
     :mute => game.toggle_mute()

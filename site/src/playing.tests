@@ -43,25 +43,28 @@ pub fn neglect(tab: BrowserTab) {
   tab.set_frame_rate(20)
 }
 
-// Does what the page says to do, once on each pulse.
-pub fn tend(tab: BrowserTab, pulses: Int) {
+// Does what the page says to do, once on each pulse. A hum that's no longer needed is lowered by
+// hand, unless it's to be left on.
+pub fn tend(tab: BrowserTab, pulses: Int, leaves_hums_on: Bool = false) {
   tab.set_frame_rate(5)
   for _ in 0..pulses {
-    if next_click(tab) is some(selector) { tab.click(css(selector)) }
+    if next_click(tab, leaves_hums_on) is some(selector) { tab.click(css(selector)) }
     wait(1200ms)
   }
 }
 
-fn next_click(tab: BrowserTab) -> Text? {
+fn next_click(tab: BrowserTab, leaves_hums_on: Bool) -> Text? {
   if text_of(tab, ".main-move").starts_with("Hurry") { return none }
   match text_of(tab, ".condition") {
+    "no longer needed" if leaves_hums_on => {}
     "getting louder" | "no longer needed" => return ".dial button:first-child"
     "needed" => return ".notches + button"
     else => {}
   }
 
   for selector in [".main-move", ".elsewhere button"] {
-    if tab.count(css(selector)) == 1 { return selector }
+    is_for_a_hum = text_of(tab, selector) == "Let it fade"
+    if tab.count(css(selector)) == 1 and not (leaves_hums_on and is_for_a_hum) { return selector }
   }
 
   none

@@ -100,8 +100,7 @@ pub fn what_to_do(night: Night, source: Source) -> Text {
     :faint => "It’s too soft to join the music. Make it a notch louder."
     :drowned if night.outdoors.windows == :open => "To bring it into the music, lower {hum_of(source.range).noun()}, or make this louder than it."
     :drowned => "A hum in the {range} range covers it, so it’s no part of the music."
-    :no_longer_needed =>
-      "Its visitor has gone. Lower it a notch at a time, and let the music through."
+    :no_longer_needed => "Its visitor has gone. Let it fade, and the music will come through."
     :fading => "It’s dying away too slowly to disturb her. You can leave it now."
     :covering => "It hides any softer {range} sound from her, including the musical ones."
     :off if source.kind == :hum => "Its {source.noise} covers {range} sounds only. Raise it slowly."

@@ -155,7 +155,7 @@ test "a hum is no longer needed until it's off, and then it's an ordinary hum ag
   night.walk_to(:fan)
   for _ in 0..4 {
     expect condition_of(night, :fan) == :no_longer_needed and most_urgent(night) != :fan
-    expect what_to_do(night, :fan).contains("Lower it a notch at a time")
+    expect what_to_do(night, :fan).contains("Let it fade")
     night.make(:softer)
     night.advance(600)
   }

@@ -6,7 +6,7 @@ with test_tabs, Speaker = QuietSpeaker {}
 
 // A page's random numbers are the same on every run. They bring the owl first in a test's second
 // tab.
-fn begin_with_the_owl_first() -> BrowserTab {
+pub fn begin_with_the_owl_first() -> BrowserTab {
   open_tab("/").close()
   begin_night(:still, :open)
 }

@@ -9,7 +9,8 @@ header { display: flex; align-items: center; gap: 0.5rem }
 .dial { display: flex; align-items: center; gap: 0.25rem; height: 2.75rem }
 .notches { position: relative; display: flex; flex: 1; align-items: end; gap: 3px; height: 26px; margin: 0 1.1rem 1rem }
 .notch { flex: 1; border-radius: 2px; background: var(--border) }
-.notch.lit { background: var(--tone) }
+/* A fading hum may be between two notches. */
+.notch.lit { background: linear-gradient(to right, var(--tone) var(--filled), var(--border) 0) }
 .accustomed {
   position: absolute; top: 100%; translate: -50% 3px; transition: left 0.6s;
   color: var(--muted-foreground); font-size: 0.68rem; white-space: nowrap;

@@ -61,6 +61,8 @@ view Controls(source: Source) {
     </MoveButton>
   } else if @held.is_out_of_time() {
     <NudgeButton held={@held}/>
+  } else if @condition == :no_longer_needed {
+    <MoveButton move={:let_fade} class="main-move primary">"Let it fade"</MoveButton>
   }
 }
 
@@ -81,13 +83,14 @@ view Dial(held: Thing) {
       class="notches"
       role="meter"
       aria-label="Loudness"
-      aria-valuenow={held.level / notch}
+      aria-valuenow={held.level.ceil_div(notch)}
       aria-valuemax={top / notch}
     >
       for index in 0..top / notch {
         <span
           class="notch"
           class.lit={index * notch < held.level}
+          style.--filled="{100 * (held.level - index * notch).clamp(0, notch) / notch}%"
           style.height="{8 + 3 * index}px"
         ></span>
       }

@@ -1,0 +1,121 @@
+import test_tabs { BrowserTab, css, wait }
+import ../audio/speaker { Speaker }
+import ../playing { QuietSpeaker, begin_night, meter, played, tend, text_of }
+import ../rules/sounds { Source }
+import ./notice { begin_with_the_owl_first }
+
+with test_tabs, Speaker = QuietSpeaker {}
+
+// How loud this source was in each step that has been played.
+fn loudness_of(source: Source) -> List<Int> {
+  played().map(notes => Int(notes.first_where(note => note.source == source)?.loudness else 0))
+}
+
+// The dial's reading, and how much of each notch is filled.
+fn dial(tab: BrowserTab) -> (Int, List<Text>) {
+  fills = List.filled_by(tab.count(css(".notch.lit")), index => {
+    style = tab.attribute(css(".notch:nth-child({index + 1})"), "style") else panic("no style")
+    Text((style.cut_text("--filled: ").1 else panic("no fill")).cut(';').0)
+  })
+
+  (meter(tab, "Loudness"), fills)
+}
+
+// In this night the dog comes second, at 2:30 am.
+test "the fan can be left to fade once the dog has gone, and it's off within the hour" {
+  set_time_limit(120s)
+  tab = begin_with_the_owl_first()
+  tend(tab, 92)
+  tab.click("Fan")
+  wait(7200ms)
+  expect text_of(tab, ".time, .condition") == "3:05 am | covering"
+  expect tab.count(css(".main-move")) == 0
+  tab.press("space")
+  wait(4800ms)
+  expect text_of(tab, ".time, .condition") == "3:15 am | no longer needed"
+  expect text_of(tab, ".advice")
+    == "Its visitor has gone. Let it fade, and the music will come through."
+  expect dial(tab) == (4, ["100%", "100%", "100%", "100%"])
+
+  tab.click("Let it fade")
+  expect text_of(tab, ".condition") == "fading" and tab.count(css(".main-move")) == 0
+
+  // The button had the focus, and the keys still work now that it's gone.
+  tab.press("n")
+  expect text_of(tab, ".tending h2") == "Wind chime"
+  for (pulses, time, condition, lit) in [
+    (12, "3:45 am", "fading", 2),
+    (6, "4:00 am", "fading", 1),
+    (6, "4:15 am", "off", 0),
+  ] {
+    tend(tab, pulses)
+    errand = text_of(tab, ".tending h2")
+    tab.click("Fan")
+    expect text_of(tab, ".time, .condition") == "{time} | {condition}" and dial(tab).0 == lit
+    expect tab.count(css(".notch.lit")) == lit and tab.count(css("[aria-label=Fan] .flag")) == 0
+    tab.click(errand)
+  }
+
+  fan = loudness_of(:fan)[408..]
+  expect fan[0] == 40 and fan[96] == 0 and fan == fan.sorted().reversed()
+}
+
+// In this night the weather picks on the fan at 3:35 am.
+test "Space keeps the fan going and then lets it fade, which a pause holds and Louder ends" {
+  set_time_limit(120s)
+  tab = begin_with_the_owl_first()
+  tend(tab, 113, leaves_hums_on: true)
+  expect text_of(tab, ".tending h2, .condition, .main-move")
+    == "Fan | about to stop | Keep it going"
+  tab.press("space")
+  expect text_of(tab, ".condition, .main-move") == "no longer needed | Let it fade"
+  expect meter(tab, "Loudness") == 4
+  tab.press("space")
+  expect text_of(tab, ".condition") == "fading"
+
+  wait(4800ms)
+  expect dial(tab) == (4, ["100%", "100%", "100%", "60%"])
+  tab.click("Pause")
+  wait(1m)
+  expect dial(tab) == (4, ["100%", "100%", "100%", "60%"])
+  tab.click("Carry on")
+  wait(4900ms)
+  expect dial(tab) == (3, ["100%", "100%", "80%"]) and text_of(tab, ".condition") == "fading"
+
+  tab.click("Louder")
+  wait(2400ms)
+  expect dial(tab) == (3, ["100%", "100%", "100%"])
+  expect text_of(tab, ".condition, .main-move") == "no longer needed | Let it fade"
+}
+
+// In this night the dog comes last.
+test "a fade that the dawn cuts short doesn't carry over into the next night" {
+  set_time_limit(120s)
+  tab = begin_night(:still, :open)
+  tend(tab, 160, leaves_hums_on: true)
+  tab.click("Fan")
+  wait(7200ms)
+  expect text_of(tab, ".time") == "5:55 am"
+  tab.click("Let it fade")
+  wait(5s)
+  expect played().size == 672 and loudness_of(:fan)[671] == 40
+  expect text_of(tab, ".verdict h2") == "Ida slept right through."
+
+  tab.click("Play this night again")
+  tab.click("Fan")
+  wait(1500ms)
+  expect text_of(tab, ".condition") == "off"
+  tab.click("Louder")
+  wait(12s)
+  expect dial(tab) == (1, ["100%"]) and loudness_of(:fan).last() == 10
+}
+
+test "with the windows shut, a fan at four notches has no main button, and Space leaves it be" {
+  tab = begin_night()
+  tab.click("Fan")
+  wait(1500ms)
+  for _ in 0..4 { tab.click("Louder") }
+  tab.press("space")
+  wait(6s)
+  expect tab.count(css(".main-move")) == 0 and dial(tab) == (4, ["100%", "100%", "100%", "100%"])
+}
