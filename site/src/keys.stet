@@ -1,7 +1,7 @@
 // Playing by the keyboard.
 import widgets/shortcuts { Command, Keys, Listener }
 import ./game { Phase }
-import ./rules/advice { most_urgent }
+import ./rules/advice { next_errand }
 import ./rules/floor_plan { destinations }
 import ./rules/night { Move }
 import ./rules/sounds { Source }
@@ -48,7 +48,7 @@ fn shortcut_for(event: KeyEvent, phase: Phase, edit keyboard: Listener) -> Short
 fn run(shortcut: Shortcut) {
   goal = game.tonight.walker.goal
   match shortcut {
-    :next_trouble => game.make(:go_to(most_urgent(game.tonight, besides: goal) else return))
+    :next_trouble => game.make(:go_to(next_errand(game.tonight) else return))
     :hurry => game.make(:hurry)
     // The player starts out between the clock and the pan.
     :previous_thing => game.make(:go_to(neighbor(goal else :pan, -1)))

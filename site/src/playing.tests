@@ -63,7 +63,8 @@ fn next_click(tab: BrowserTab, leaves_hums_on: Bool) -> Text? {
   }
 
   for selector in [".main-move", ".elsewhere button"] {
-    is_for_a_hum = text_of(tab, selector) == "Let it fade"
+    label = text_of(tab, selector)
+    is_for_a_hum = label == "Let it fade" or label.ends_with("no longer needed")
     if tab.count(css(selector)) == 1 and not (leaves_hums_on and is_for_a_hum) { return selector }
   }
 

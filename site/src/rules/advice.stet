@@ -81,6 +81,19 @@ pub fn most_urgent(night: Night, besides: Source? = none) -> Source? {
   )?.source
 }
 
+// Where N and the link lead, which is never where the ghost already is or is heading. A hum that's
+// no longer needed waits until there's no red flag, even there.
+pub fn next_errand(night: Night) -> Source? {
+  goal = night.walker.goal
+  if most_urgent(night) is not none { return most_urgent(night, besides: goal) }
+
+  // The visits are in order, so a tie goes to the hum whose visitor left first.
+  night.outdoors.visits
+    .map(visit => hum_of(visit.visitor.range))
+    .filter(hum => goal != hum and condition_of(night, hum) == :no_longer_needed)
+    .max_by(hum => night.house.thing(hum).level)
+}
+
 // These words can follow "The clock is".
 pub fn summary(source: Source, condition: Condition) -> Str {
   if source == :door and condition == :falling { "about to slam" } else { condition.words }

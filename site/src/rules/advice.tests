@@ -96,20 +96,17 @@ fn Night.walk_to(edit self, source: Source) {
   while @walker.is_walking() { @advance(100) }
 }
 
-// Where N would send the ghost.
-fn next_trouble(night: Night) -> Source? { most_urgent(night, besides: night.walker.goal) }
-
 test "a hum that's needed comes after a noise that's getting louder, and before one out of time" {
   var night = open_night([:train, :owl, :dog], 80)
   night.walk_to(:clock)
   for source in [Source.tap, Source.rocker] { thing_in(edit night, source).act_up(5) }
   thing_in(edit night, :rocker).turn_to(30)
-  expect next_trouble(night) == :tap
+  expect next_errand(night) == :tap
 
   night.walk_to(:tap)
   night.make(:softer)
   for _ in 0..3 { thing_in(edit night, :tap).nudge() }
-  expect next_trouble(night) == :furnace
+  expect next_errand(night) == :furnace
 
   // The refrigerator starts at step 104, and would come first.
   night.make(:go_to(:furnace))
@@ -119,7 +116,7 @@ test "a hum that's needed comes after a noise that's getting louder, and before 
   expect condition_of(night, :furnace) == :needed and most_urgent(night) == :furnace
   night.make(:louder)
   expect not condition_of(night, :furnace).is_trouble
-  expect most_urgent(night) == :rocker and next_trouble(night) == :rocker
+  expect most_urgent(night) == :rocker and next_errand(night) == :rocker
 }
 
 test "the advice on a hum that's needed says how far to raise it, unless it's about to stop" {

@@ -1,5 +1,5 @@
 // Letting a hum fade. The dog's visit ends at step 400, which is 3:10 am, and an hour is 96 steps.
-import ./advice { Condition, condition_of, open_night }
+import ./advice { Condition, condition_of, next_errand, open_night }
 import ./house { House }
 import ./memory { Memory }
 import ./night { Move, Night, keep_calm, thing_in, time_at }
@@ -107,6 +107,67 @@ test "a fan that has faded is an ordinary hum when it's turned on again" {
   night.make(:louder)
   keep_calm(edit night, 540)
   expect night.heard(:fan) == 10 and condition_of(night, :fan) == :covering
+}
+
+// It's 3:15 am, and the ghost is at the clock. The fan is at four notches, and the furnace has been
+// left on too.
+fn with_two_hums_left_on(order: [Source], furnace: Int) -> Night {
+  var night = open_night(order, 200)
+  thing_in(edit night, :fan).turn_to(40)
+  thing_in(edit night, :furnace).turn_to(furnace)
+  for thing in copy night.house.things {
+    edit upset = thing_in(edit night, thing.source)
+    upset.rescue()
+    upset.turn_to(thing.level)
+    for _ in 0..thing.strays { upset.nudge() }
+  }
+
+  night.make(:go_to(:clock))
+  keep_calm(edit night, 408)
+  night
+}
+
+fn Night.go_to(edit self, source: Source) {
+  @make(:go_to(source))
+  while @walker.is_walking() { keep_calm(edit self, @step() + 1) }
+}
+
+test "N goes to whatever has a red flag, and then to each hum that's no longer needed" {
+  var night = with_two_hums_left_on([:train, :dog, :owl], 50)
+  thing_in(edit night, :tap).slip()
+  expect condition_of(night, :tap) == :out_of_time and next_errand(night) == :tap
+
+  // It doesn't call the ghost away from a thing that still has its flag.
+  night.go_to(:tap)
+  expect next_errand(night) is none
+  for _ in 0..3 { thing_in(edit night, :tap).nudge() }
+  expect next_errand(night) == :furnace
+
+  night.go_to(:furnace)
+  night.make(:let_fade)
+  expect next_errand(night) == :fan
+  night.go_to(:fan)
+  night.make(:let_fade)
+  night.make(:go_to(:clock))
+  expect [Source.fan, :furnace].all(hum => condition_of(night, hum) == :fading)
+  expect next_errand(night) is none
+}
+
+test "of two such hums N picks the louder, or else the one whose visitor left first" {
+  (first, second, furnace, pick) = each(
+    (Source.train, Source.dog, 50, Source.furnace),
+    (Source.train, Source.dog, 40, Source.furnace),
+    (Source.train, Source.dog, 30, Source.fan),
+    (Source.dog, Source.train, 50, Source.furnace),
+    (Source.dog, Source.train, 40, Source.fan),
+    (Source.dog, Source.train, 30, Source.fan),
+  )
+  var night = with_two_hums_left_on([first, second, :owl], furnace)
+  expect next_errand(night) == pick
+
+  // From there it leads to the other.
+  night.make(:go_to(pick))
+  expect next_errand(night) == if pick == :fan { Source.furnace } else { Source.fan }
 }
 
 test "the weather leaves a fading hum alone, though it stops others" {

@@ -25,4 +25,5 @@ header { display: flex; align-items: center; gap: 0.5rem }
 .now .light { background: var(--candle); box-shadow: 0 0 10px 2px var(--candle) }
 
 .elsewhere { margin-top: auto; color: var(--muted-foreground) }
-.elsewhere button { gap: 0.3em; color: var(--alarm) }
+.elsewhere button { gap: 0.3em; color: var(--candle) }
+.elsewhere button.trouble { color: var(--alarm) }

@@ -1,7 +1,7 @@
 // The controls for whatever the player is standing at, or walking to.
 import icons { Icon }
 import ../game
-import ../rules/advice { accustomed_level, condition_of, most_urgent, summary, what_to_do }
+import ../rules/advice { accustomed_level, condition_of, next_errand, summary, what_to_do }
 import ../rules/night { Move, pulse_ms }
 import ../rules/sounds { Source }
 import ../rules/thing { Thing, notch, top_level }
@@ -129,12 +129,17 @@ view NudgeButton(held: Thing) {
 }
 
 view Elsewhere() {
-  live urgent = most_urgent(game.tonight, besides: game.tonight.walker.goal)
+  live errand = next_errand(game.tonight)
 
   <div class="elsewhere" role="status">
-    if @urgent is some(source) {
-      <button class="link" on.click={game.make(:go_to(source))}>
-        "Go to {source.noun()}: it’s {summary(source, condition_of(game.tonight, source))}"
+    if @errand is some(source) {
+      condition = condition_of(game.tonight, source)
+      <button
+        class="link"
+        class.trouble={condition.is_trouble}
+        on.click={game.make(:go_to(source))}
+      >
+        "Go to {source.noun()}: it’s {summary(source, condition)}"
         <Icon name={icons.arrow_right}/>
       </button>
     } else {

@@ -88,6 +88,36 @@ test "Space keeps the fan going and then lets it fade, which a pause holds and L
   expect text_of(tab, ".condition, .main-move") == "no longer needed | Let it fade"
 }
 
+// In this night the train comes first, and then the owl.
+test "the link and N lead to each hum that was left on, once nothing has a red flag" {
+  set_time_limit(120s)
+  tab = begin_night(:still, :open)
+  tend(tab, 104, leaves_hums_on: true)
+  expect text_of(tab, ".time, .flag") == "3:20 am | out of time"
+  expect text_of(tab, ".elsewhere") == "Nothing else needs you just now."
+  tend(tab, 1, leaves_hums_on: true)
+  expect tab.count(css(".flag, .elsewhere .trouble")) == 0
+  expect text_of(tab, ".elsewhere") == "Go to the furnace: it’s no longer needed"
+
+  tab.press("n")
+  wait(6s)
+  expect text_of(tab, ".tending h2, .condition") == "Furnace | no longer needed"
+  tab.press("space")
+
+  // The pan has started to slip by now, and comes before the radio.
+  expect text_of(tab, ".elsewhere .trouble") == "Go to the pan: it’s about to fall"
+  tab.press("n")
+  wait(3600ms)
+  tab.press("space")
+  tab.click("Go to the radio: it’s no longer needed")
+  wait(1800ms)
+  tab.click("Let it fade")
+  tab.click("Clock")
+  expect text_of(tab, ".elsewhere") == "Nothing else needs you just now."
+  tab.press("n")
+  expect text_of(tab, ".tending h2") == "Clock"
+}
+
 // In this night the dog comes last.
 test "a fade that the dawn cuts short doesn't carry over into the next night" {
   set_time_limit(120s)
