@@ -26,7 +26,10 @@ pub table Condition | words: Str       | is_trouble: Bool = false {
 }
 
 pub fn condition_of(night: Night, source: Source) -> Condition {
+  claim (result == :fading) == night.house.thing(source).is_fading()
+
   thing = night.house.thing(source)
+  if thing.is_fading() { return :fading }
   if thing.countdown is not none {
     return if source.kind == :accident { :falling } else { :stopping }
   }
@@ -36,7 +39,6 @@ pub fn condition_of(night: Night, source: Source) -> Condition {
   if thing.is_out_of_time() { return :out_of_time }
   if visitor_to_cover(night, source) is not none and thing.level < call_loudness { return :needed }
   if night.can_fade(thing) { return :no_longer_needed }
-  if thing.is_fading() { return :fading }
 
   is_familiar = (thing.level - accustomed_level(night, source)).abs() <= notch / 2
   if not thing.is_on() {
@@ -84,6 +86,14 @@ pub fn most_urgent(night: Night, besides: Source? = none) -> Source? {
 // Where N and the link lead, which is never where the ghost already is or is heading. A hum that's
 // no longer needed waits until there's no red flag, even there.
 pub fn next_errand(night: Night) -> Source? {
+  claim if result is some(source) {
+    condition_of(night, source).is_trouble
+      or (condition_of(night, source) == :no_longer_needed
+        and every thing in night.house.things { not condition_of(night, thing.source).is_trouble })
+  }
+
+  claim if result is some(source) { not night.house.thing(source).is_fading() }
+
   goal = night.walker.goal
   if most_urgent(night) is not none { return most_urgent(night, besides: goal) }
 

@@ -23,6 +23,11 @@ pub const warning_steps = 4 * steps_per_bar
 
 pub type House { pub readonly weather: Weather, pub readonly things: List<Thing>, rng: Rng }
 
+// Each thing is at its source's number. A House can't claim this, since it lends its things out.
+pub spec fn House.is_in_order(self) -> Bool {
+  every index, thing in @things { Int(thing.source) == index }
+}
+
 // At bedtime only the clock is going.
 pub fn House.new(weather: Weather, seed: Int) -> House {
   indoors = Source.all.filter(source => source.kind != :visitor)
@@ -34,8 +39,16 @@ pub fn House.thing(self, source: Source) -> edit Thing { @things[Int(source)] }
 
 // Moves on to this step of the night, and returns all that sounds during it.
 pub fn House.play(edit self, step: Size) -> Mix {
+  proved require @is_in_order()
+  claim @is_in_order() and @things.size == old @things.size
   claim every source: Source {
     if source.kind == :visitor { result.level(source) == 0 }
+  }
+
+  // Whatever the weather does, each fade goes on by a step, and a hum sounds as loud as it's set.
+  claim every index, thing in @things {
+    thing.carries_on_from((old @things)[index], 1)
+      and (thing.source.kind != :hum or result.level(thing.source) == thing.level)
   }
 
   slot = step % steps_per_bar
@@ -47,6 +60,8 @@ pub fn House.play(edit self, step: Size) -> Mix {
 }
 
 fn House.make_trouble(edit self, bar: Size) {
+  proved require @is_in_order()
+
   if bar % @weather.trouble_bars != 1 or bar > last_troubled_bar { return }
 
   newcomer = bar / @weather.newcomer_bars
@@ -71,6 +86,8 @@ fn can_go_wrong(thing: Thing) -> Bool {
 // A rhythm that was turned off starts up again out of time, even the clock. While the clock is
 // going it keeps good time, and only ever runs down.
 fn House.upset(edit self, source: Source) {
+  proved require @is_in_order() and Int(source) < @things.size and can_go_wrong(@thing(source))
+
   is_mild = @rng.chance(0.5)
   edit thing = @thing(source)
   if source.kind == :rhythm and not thing.is_on() {

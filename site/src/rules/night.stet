@@ -4,7 +4,7 @@ import ./hearing { Beat }
 import ./house { House, Weather, bars_per_night }
 import ./memory { Memory }
 import ./outdoors { Outdoors, Visit, Windows }
-import ./sleeper { Sleeper }
+import ./sleeper { Entry, Sleeper }
 import ./sounds { Mix, Source, hum_of, step_ms, steps_per_bar }
 import ./thing { Thing }
 
@@ -33,6 +33,7 @@ pub type Night {
   pub readonly elapsed_ms: Size = 0,
   pub readonly last_nudge: Nudge? = none,
 }
+  claim @house.is_in_order()
   claim @sleeper.diary.size <= steps_per_night
   claim (@sleeper.diary.size - 1) * step_ms <= @elapsed_ms
   // She hears a visitor at just the steps that were drawn for it, four notches loud.
@@ -86,6 +87,8 @@ pub fn Night.new(weather: Weather, seed: Int, windows: Windows = :shut) -> Night
 
 // She goes to bed already knowing how the house's first bar sounds.
 fn used_to(take evening: House) -> Memory {
+  proved require evening.is_in_order()
+
   var bar = [Mix.silence(); steps_per_bar]
   for slot in 0..steps_per_bar { bar[slot] = evening.play(slot) }
   Memory.of(bar)
@@ -114,6 +117,15 @@ pub fn Night.advance(edit self, ms: Size) {
   // Neither time nor a move changes the windows or what the visitors will do.
   claim identical(@outdoors, old @outdoors)
 
+  // Time begins no fade and ends none, and takes one step off each for every step that she hears.
+  claim every index, thing in @house.things {
+    thing.carries_on_from((old @house.things)[index], @sleeper.diary.size - old @sleeper.diary.size)
+  }
+
+  claim every index, thing in @house.things {
+    is_heard_fading((old @house.things)[index], thing, old @sleeper.diary.size, @sleeper.diary)
+  }
+
   if @ending() is not none { return }
   @elapsed_ms += ms
   @walker.walk(F64(ms) / 1000.0)
@@ -121,6 +133,24 @@ pub fn Night.advance(edit self, ms: Size) {
     if @walker.is_hurrying { @house.thing(:floor).bump() }
     step = @sleeper.diary.size
     @sleeper.hear(@outdoors.mixed_with(@house.play(step), step))
+  }
+}
+
+// From the step `first` on, a hum that was fading is never heard louder than in the step before,
+// and is silent once its steps have run out. It's left set to what she heard last.
+spec fn is_heard_fading(before: Thing, after: Thing, first: Int, diary: [Entry]) -> Bool {
+  left = before.fade_steps_left else return true
+  0 <= first and every step in first..diary.size {
+    heard = diary[step].beat.heard.level(before.source)
+    previous = if step == first {
+      before.level
+    } else {
+      diary[step - 1].beat.heard.level(before.source)
+    }
+
+    heard <= previous
+      and (step + 1 - first < left or heard == 0)
+      and (step + 1 < diary.size or heard == after.level)
   }
 }
 
@@ -167,6 +197,20 @@ pub fn Night.make(edit self, move: Move) {
   claim identical(@sleeper, old @sleeper)
   claim identical(@outdoors, old @outdoors)
 
+  // "Let it fade" begins a fade from where the hum stands, and only Softer, Louder or Stop ends it,
+  // on a whole notch. Any other move leaves a fading hum be.
+  claim every index, thing in @house.things {
+    before = (old @house.things)[index]
+    is_tended = (old self).allows(move) and (old @walker).reached() == thing.source
+    if is_tended and move == :let_fade {
+      thing.is_fading() and thing.level == before.level
+    } else if is_tended and move is :softer | :louder | :stop {
+      thing.fade_steps_left is none and thing.level % 10 == 0
+    } else {
+      thing.carries_on_from(before, 0) and thing.level == before.level
+    }
+  }
+
   if not @allows(move) { return }
   match move {
     :go_to(source) if source.kind == :visitor => @walker.head_for(hum_of(source.range))
@@ -185,6 +229,8 @@ fn Night.reached(self) -> Source { @walker.reached() else panic("nothing is in r
 
 // A nudge off the pulse bumps the thing.
 fn Night.nudge(edit self) {
+  proved require @allows(:nudge)
+
   nudge = Nudge {
     source: @reached(),
     at_ms: @elapsed_ms,

@@ -57,6 +57,26 @@ pub type Thing {
   claim @source.kind != :visitor
   // Whatever is said to be getting louder has room to.
   claim @steps_until_swell is none or @level < top_level(@source.kind)
+  claim if @is_dormant { @source.kind == :rhythm and @level == 0 }
+  // A hum is never out of time, bumped or getting louder.
+  claim if @source.kind == :hum {
+    @strays == 0 and @ringing == 0 and @steps_until_swell is none
+  }
+  // Only a hum fades. It's never about to stop, and is off when its time is up, which is within an
+  // hour of 96 steps.
+  claim if @fade_steps_left is some(steps) {
+    @source.kind == :hum and @countdown is none and steps <= 96 and (steps > 0 or @level == 0)
+  }
+
+// Whether this is how that thing's fade would stand, so many steps later. A thing that wasn't
+// fading hasn't begun to.
+pub spec fn Thing.carries_on_from(self, earlier: Thing, steps: Int) -> Bool {
+  if earlier.fade_steps_left is some(left) {
+    @level <= earlier.level and @fade_steps_left is some(now) and now == max(0, left - steps)
+  } else {
+    @fade_steps_left is none
+  }
+}
 
 pub fn Thing.new(source: Source, level: Loudness = 0) -> Thing {
   require source.kind != :visitor
@@ -82,6 +102,8 @@ pub fn Thing.is_troubled(self) -> Bool {
 
 // Makes it sound out of time, and grow louder until it's turned up or down.
 pub fn Thing.act_up(edit self, swell_bars: Int) {
+  proved require @source.kind == :rhythm
+
   @is_dormant = false
   @level = max(@level, starting_level)
   @steps_between_swells = swell_bars * steps_per_bar
@@ -91,9 +113,17 @@ pub fn Thing.act_up(edit self, swell_bars: Int) {
 
 pub fn Thing.slip(edit self) { @strays = pattern(@source).size }
 
-pub fn Thing.falter(edit self, steps: Int) { @countdown = steps }
+pub fn Thing.falter(edit self, steps: Int) {
+  proved require @fade_steps_left is none
 
-pub fn Thing.bump(edit self) { @ringing = max(@ringing, bump_loudness) }
+  @countdown = steps
+}
+
+pub fn Thing.bump(edit self) {
+  proved require @source.kind != :hum
+
+  @ringing = max(@ringing, bump_loudness)
+}
 
 pub fn Thing.rescue(edit self) { @countdown = none }
 
@@ -102,6 +132,8 @@ pub fn Thing.nudge(edit self) { @strays = max(0, @strays - 1) }
 // The hum lingers for a bar first, since she may still be listening for the visitor that it
 // covered. At five notches it has neither the time for that nor the need.
 pub fn Thing.let_fade(edit self) {
+  proved require @source.kind == :hum and @countdown is none
+
   @fade_steps_left = min(steps_per_bar + @level * fade_steps_per_level, longest_fade_steps)
 }
 
@@ -121,6 +153,9 @@ pub fn Thing.turn_to(edit self, level: Int) {
 
 // Moves on by one step, and returns how loud it is during that step.
 pub fn Thing.play(edit self, slot: Slot, edit rng: Rng) -> Loudness {
+  claim @source == old @source and @carries_on_from(old self, 1)
+  claim if @source.kind == :hum { result == @level }
+
   if slot == 0 { @choose_strikes(edit rng) }
   if count_down(edit @steps_until_swell) { @swell() }
   if count_down(edit @countdown) { @give_way() }
@@ -140,11 +175,15 @@ fn Thing.choose_strikes(edit self, edit rng: Rng) {
 }
 
 fn Thing.swell(edit self) {
+  proved require @source.kind != :hum
+
   @turn_to(@level + notch)
   @start_next_swell()
 }
 
 fn Thing.start_next_swell(edit self) {
+  proved require @source.kind != :hum
+
   if not @is_at_top() { @steps_until_swell = @steps_between_swells }
 }
 
