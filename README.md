@@ -64,6 +64,9 @@ kept going first.
 | A visitor calls only during its visit, after its whole warning, and no move changes its calls. | With the windows open, three different visitors come, at 12:30, 2:30 and 4:30 am, each with four calls in each of eight bars. She hears a visitor at just those steps, four notches loud, and neither time nor a move changes them. Each visit counts as announced from 40 minutes before it until it ends, and only then. | That the order and the steps are drawn afresh, that the page shows the warning, and all of the advice. |
 | A hum at four notches covers its visitor. | At any step of any night, if she both expects and hears the hum at four notches or more, its visitor doesn't startle her, by a call or by a silence. | That following the advice gets it there in time. |
 | A visitor is never part of the music. | Only a rhythm is ever in the music, has a lane or counts toward the percentage. | Drawing the lanes. |
+| A fading hum never gets louder, and is off within the hour, unless you step in or the night ends. | "Let it fade" starts a fade of at most 96 steps, which is an hour, from where the hum stands. Each step that she hears takes one off. The hum is never heard louder than in the step before, is silent when they run out, and is never about to stop. Only Softer, Louder or Stop at that hum ends the fade, and each leaves it on a whole notch. | Which hums can be left to fade, how fast one goes, that her meter stays at 0% in a steady house, that the music comes back, and the dial. |
+| Until "Let it fade" is pressed, a night is as it was. | Neither time nor any other move starts a fade. | That 30 nights with the windows open have the same notes, unrest, music, marks and stars as before a hum could fade. |
+| N and the link lead to a hum that's no longer needed, after anything with a red flag. | The place that's picked for them has a red flag, or else it's such a hum and nothing has one. It's never a fading hum. | That such a hum is picked whenever it should be, which of two, and the key and the link themselves. |
 | With the windows shut, a night is as it always was. | She hears no visitor. | That 54 nights have the same notes, unrest, music, marks and stars as before the windows could open. |
 | The report gives each visit that began. | A visit is included just when its first step has sounded, and its count of calls is those that she heard. | How many of them startled her, the line's words and the shading. |
 | Each awakening names one cause. | She wakes exactly when her unrest reaches the limit. Each startle is put down to its own source, as a sound if there was more than she expected and as a silence if less. The one cause that's named has a share of that unrest, and no other has more. It never changes afterward. | That the oldest startles wear off first, who wins a tie, and what the page then says. |
@@ -111,6 +114,12 @@ another browser, and nobody has yet judged the sound by ear.
   and is turned on again, it's an ordinary hum.
 - N and the link lead to such a hum only when there's no red flag at all, even on the thing that the
   ghost is at or heading for. They pass over the hum that it's at or heading for.
+- A fade lingers for a bar, while she may still be listening for the visitor, and then loses a notch
+  in every two and a half bars. From four notches it takes 55 minutes. From five it begins at once,
+  to be off in time. Then the hum reads "off", and never "missed".
+- She hears a fade as she does any change, but it's slow enough to wear off as it comes. The one
+  exception is three fades at once with no music at all, which can lift her meter to 5%.
+- A fading hum's dial fills its last notch in part. A screen reader counts that as a whole notch.
 - Softer and Louder take a fading hum to the next whole notch below or above where it has got to.
 - A call that comes while she lies awake counts among a visit's calls, but doesn't startle her. The
   one that wakes her does. A missing call may add to her unrest, but isn't counted as a call.
