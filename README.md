@@ -55,30 +55,112 @@ kept going first.
 
 ## The rules, and how they're checked
 
-| Rule | Proved | Only tested |
-|-|-|-|
-| She's startled by the difference between what she expected and what she heard. | While she's asleep, a sound startles her exactly when it differs and isn't wholly masked. With nothing to cover it, the startle is a sixteenth of the difference squared, or half that for a hum, rounded up. A larger change is never gentler, and losing a sound is exactly as bad as gaining it. Each step is measured against what her memory expected. In each step that she's shown asleep or wakes, her unrest gains exactly that step's startles, and while she lies awake it gains nothing. So a step that's just as she expected never adds to it. | How large a partly masked startle is, how fast unrest wears off, and that stopping the clock is worse than dropping the pan. |
-| She hears the same events as the player. | Her diary records what she heard, and a step's notes are those sounds, once each and just as loud. The speaker is given only the notes of a step of her diary, and none while it's muted. Given a step, the synthesizer plays each of its notes. Beginning, resuming and listening each switch the speaker on. A move changes nothing in her by itself. | That each step is sent once and on time, that the night waits while the sound is suspended, and that the speaker passes each step on whole. That sound comes out, and that each source is audible and grows with its loudness. |
-| She learns whatever repeats. | She learns every step, awake or asleep. A sound or a silence that's just as it was a bar ago closes at least two fifths of the gap to what she expects, and nothing overshoots. Only a hum can raise what she expects at a step where it was silent a bar ago. | That the gap is gone within nine repeats, and that she goes to bed knowing the clock. |
-| A sound masks only others in its own pitch range. | Nothing in another range changes a startle. A steady sound hides any change in its range that's no louder. Nothing is wholly hidden except by a sound that she both expected and heard, and that's at least as loud. Masking never makes a startle worse. Each note's pitch is in its source's range. | Which sources are in each range, and that most of each one's energy really is there, at its lowest note and its highest. |
-| A visitor calls only during its visit, after its whole warning, and no move changes its calls. | With the windows open, three different visitors come, at 12:30, 2:30 and 4:30 am, each with four calls in each of eight bars. She hears a visitor at just those steps, four notches loud, and neither time nor a move changes them. Each visit counts as announced from 40 minutes before it until it ends, and only then. | That the order and the steps are drawn afresh, that the page shows the warning, and all of the advice. |
-| A hum at four notches covers its visitor. | At any step of any night, if she both expects and hears the hum at four notches or more, its visitor doesn't startle her, by a call or by a silence. | That following the advice gets it there in time. |
-| A visitor is never part of the music. | Only a rhythm is ever in the music, has a lane or counts toward the percentage. | Drawing the lanes. |
-| A fading hum never gets louder, and is off within the hour, unless you step in or the night ends. | "Let it fade" starts a fade of at most 96 steps, which is an hour, from where the hum stands. Each step that she hears takes one off. The hum is never heard louder than in the step before, is silent when they run out, and is never about to stop. Only Softer, Louder or Stop at that hum ends the fade, and each leaves it on a whole notch. | Which hums can be left to fade, how fast one goes, that her meter stays at 0% in a steady house, that the music comes back, and the dial. |
-| Until "Let it fade" is pressed, a night is as it was. | Neither time nor any other move starts a fade. | That 30 nights with the windows open have the same notes, unrest, music, marks and stars as before a hum could fade. |
-| N and the link lead to a hum that's no longer needed, after anything with a red flag. | The place that's picked for them has a red flag, or else it's such a hum and nothing has one. It's never a fading hum. | That such a hum is picked whenever it should be, which of two, and the key and the link themselves. |
-| With the windows shut, a night is as it always was. | She hears no visitor. | That 54 nights have the same notes, unrest, music, marks and stars as before the windows could open. |
-| The report gives each visit that began. | A visit is included just when its first step has sounded, and its count of calls is those that she heard. | How many of them startled her, the line's words and the shading. |
-| Each awakening names one cause. | She wakes exactly when her unrest reaches the limit. Each startle is put down to its own source, as a sound if there was more than she expected and as a silence if less. The one cause that's named has a share of that unrest, and no other has more. It never changes afterward. | That the oldest startles wear off first, who wins a tie, and what the page then says. |
-| Three awakenings end the night. | Each one keeps her awake for 32 steps. She gives up exactly at the third, and hears nothing after it. Otherwise she hears each step as its time comes, and the night ends after all 672. Time stops in a night that has ended. | That the report follows, and what its headline says. |
-| The graph shows every near awakening. | Every step at which she's halfway to waking or more has a mark in the same spell that's at least as high, and no spell has two. So each unbroken stretch in which her unrest is 50% or more, and reaches 70%, has exactly one mark, at its peak. Each mark has the unrest that she really had at its step, and the list has them all, in order. No two marks that would overlap at a given size are put in the same row. | The cause of a near awakening, which of two equal peaks is marked, and drawing the marks, clear of each other on a screen that's 320 pixels wide or more. |
-| The graph shows what her meter showed, and is at "awake" exactly when she is. | A step's height is 100% exactly when she's awake at that step. Otherwise it's her unrest as a share of the limit, rounded down. Her meter is the latest height, and hearing a new step changes no earlier one. The red bands' stretches are just the steps that she was awake. | That the meter and both graphs draw those heights and stretches. |
-| Each star is earned when its label says. | There's one for reaching six. With that, there's one if she was never awake, and one for 75% music or more. The share of music is counted from each rhythm's first sound, and rounded down. | Which rhythms are in the music at each step, and showing and keeping the stars. |
+A night is 672 *steps*, and eight steps make a *bar*, which is five minutes on the night's clock. A
+*rhythm*, such as the clock, strikes a few times a bar. A *hum*, such as the fan, never lets up. Each
+startle adds to Ida's *unrest*, which her meter shows, and which wakes her at 100%.
 
-The proofs cover calls that return, and don't rule out a panic. Those about the speaker also rely on
-Stet's experimental model of a page, and stop where the browser's audio begins. It's also proved that
-a noise that's getting louder has room to. Otherwise walking, the weather and the controls are only
-tested.
+The proofs are about the game's rules. Whatever the page draws or says is only tested, and so are
+the keys, the buttons, the advice, walking and the weather. No proof rules out a panic.
+
+### Ida
+
+- **She's startled by the difference between what she expected and what she heard.**
+  - Proved: while she's asleep, a sound startles her exactly when it isn't what she expected and
+    isn't wholly masked. With nothing to cover it, the startle is the difference squared, divided by
+    16 (or 32 for a hum) and rounded up. A larger change is never gentler, and losing a sound is just
+    as bad as gaining it. Her unrest gains those startles and nothing else. While she lies awake, it
+    gains nothing.
+  - Only tested: the size of a partly masked startle, how fast unrest wears off, and that stopping
+    the clock is worse than dropping the pan.
+- **She hears the same events as the player.**
+  - Proved: a step's notes are the sounds that she heard in it, once each and just as loud. The
+    speaker is given no other notes, and none while it's muted. The synthesizer plays each note that
+    it's given. Beginning, resuming and listening each switch the speaker on. Your moves reach her
+    only through sound. The proofs about the speaker rely on Stet's experimental model of a page.
+  - Only tested: that each step reaches the synthesizer whole, once and on time, and that the night
+    waits while the sound is suspended. So is the sound itself: that it comes out, and that each
+    source can be heard and grows with its loudness.
+- **She learns whatever repeats.**
+  - Proved: she learns at every step, awake or asleep. When a sound or a silence is just as it was a
+    bar ago, what she expects moves at least two fifths of the way to it, and never past it. Except
+    for a hum, a sound has to come in two bars running before she expects more of it.
+  - Only tested: that nine repeats teach her a sound exactly, and that she goes to bed knowing the
+    clock.
+- **A sound masks only others in its own pitch range.**
+  - Proved: nothing in another range changes a startle. A sound that's just as she expected hides
+    any change in its range that's no louder. Only a sound that she both expected and heard, at
+    least as loud, can wholly hide a change. Masking never makes a startle worse. Each note is
+    pitched in its source's range.
+  - Only tested: which sources are in each range, and that most of each one's energy really is there.
+- **Each awakening names one cause.**
+  - Proved: she wakes exactly when her unrest reaches 100%. Each startle is put down to its source's
+    sound if there was more than she expected, or to its silence if there was less. The cause that's
+    named has the largest share of the unrest that woke her, and never changes afterward.
+  - Only tested: that the oldest startles wear off first, and who wins a tie.
+- **Three awakenings end the night.**
+  - Proved: each keeps her awake for four bars. She gives up at the third, and otherwise the night
+    runs until six. She hears each step as its time comes, and nothing once the night has ended.
+
+### Visitors and their hums
+
+- **A visitor calls only during its visit, after its whole warning, and no move changes its calls.**
+  - Proved: with the windows open, three different visitors come, at 12:30, 2:30 and 4:30 am. Each
+    calls four times a bar for eight bars, four notches loud, on steps that are fixed at bedtime. Its
+    warning runs from 40 minutes before the visit until the visit ends.
+  - Only tested: that the order and the steps are drawn afresh.
+- **A hum at four notches covers its visitor, once she's used to the hum.**
+  - Proved: while she both expects and hears the hum at four notches or more, its visitor doesn't
+    startle her, by a call or by a silence.
+  - Only tested: that following the advice gets the hum there in time.
+- **A visitor is never part of the music.**
+  - Proved: only a rhythm is ever in the music, has a lane in the report or counts toward the
+    percentage.
+- **A fading hum never gets louder, and is off within the hour, unless you step in or the night
+  ends.**
+  - Proved: a fade starts from where the hum is set, and only goes down from there. So if you press
+    Louder just before "Let it fade", she still hears that rise. The hum is silent within an hour,
+    and is never "about to stop". Only Softer, Louder or Stop at that hum ends the fade early, and
+    each leaves it on a whole notch.
+  - Only tested: which hums can be left to fade, that a fade is gradual, and that the music comes
+    back. So is her meter staying at 0% in a steady house, which has one exception, given below.
+- **N and the link lead to a hum that's no longer needed, after anything with a red flag.**
+  - Proved: they lead only to something with a red flag, or to such a hum when nothing has one. They
+    never lead to a fading hum.
+  - Only tested: which things have a flag or are no longer needed, that N leads anywhere when it
+    should, and which of two it picks.
+- **Until "Let it fade" is pressed, a night is as it was before hums could fade.**
+  - Proved: nothing else starts a fade.
+  - Only tested: that 30 nights with the windows open have the same notes, unrest, music, marks and
+    stars as before.
+- **With the windows shut, a night is as it was before they could open.**
+  - Proved: she hears no visitor.
+  - Only tested: the same comparison, on 54 nights.
+
+### The graph and the report
+
+- **The graph shows every near awakening.**
+  - Proved: each *spell* of unrest has exactly one mark, at its peak. A spell starts at 50% and ends
+    below 40%, or below 50% once it has reached 70%. So two peaks in one spell share a mark. Each
+    mark has the unrest that she really had then, and the list has them all, in order. Marks that
+    would overlap go in different rows, given how large a mark is.
+  - Only tested: the cause that a near awakening names, which of two equal peaks is marked, and that
+    the marks really are clear of each other on a screen that's 320 pixels wide or more.
+- **The graph shows what her meter showed, and is at "awake" exactly when she is.**
+  - Proved: a step's height is 100% exactly when she's awake, and otherwise it's her unrest, rounded
+    down. Her meter is the latest height, and no earlier one ever changes. The red bands are just
+    the steps that she was awake.
+- **The report gives each visit that began.**
+  - Proved: it has just the visits whose first step sounded, and counts the calls that she heard.
+  - Only tested: how many of those calls startled her.
+- **Each star is earned when its label says.**
+  - Proved: there's one for reaching six. If you do, there's another if she never woke, and another
+    for 75% music or more. The percentage counts each rhythm from its first sound, and is rounded
+    down.
+  - Only tested: which rhythms are in the music at each step, and keeping your best stars.
+
+It's also proved that a noise that's "getting louder" isn't already at its loudest.
+
+### The tests
 
 A separate model, in plain_sleeper.tests, rebuilds whole nights from the played notes alone, in each
 kind of weather, with the windows shut and open. The morning's graph, causes, figures and stars are
