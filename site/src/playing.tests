@@ -1,5 +1,5 @@
 // Steps that the page tests share.
-import test_tabs { BrowserTab, css, open_tab, wait }
+import test_tabs { BrowserTab, css, open_blank_tab, open_tab, wait }
 import ./audio/speaker { Speaker }
 import ./rules/house { Weather }
 import ./rules/outdoors { Windows }
@@ -20,12 +20,23 @@ pub fn played() -> List<List<Note>> { Speaker.play.calls.map(call => call.args.n
 // Returns a tab that's a tenth of a second into a night. From there, a wait of whole steps keeps
 // clear of their edges, and a wait of whole pulses is in time for a nudge.
 pub fn begin_night(weather: Weather = :still, windows: Windows = :shut) -> BrowserTab {
-  tab = open_tab("/")
+  begin_night_in(open_tab("/"), weather, windows)
+}
+
+pub fn begin_night_in(tab: BrowserTab, weather: Weather = :still, windows: Windows = :shut) -> BrowserTab {
   tab.set_frame_rate(20)
   tab.click(title(weather))
   if windows == :open { tab.click("Open the windows") }
   tab.click("Put out the light")
   wait(150ms)
+  tab
+}
+
+pub fn open_phone(width: Int, height: Int) -> BrowserTab {
+  tab = open_blank_tab()
+  tab.add_touch_screen()
+  tab.resize(width, height)
+  tab.visit("/")
   tab
 }
 
