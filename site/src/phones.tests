@@ -1,7 +1,8 @@
 // How the page fits a phone's screen.
 import test_tabs { BoundingBox, BrowserTab, css, wait }
 import ./audio/speaker { Speaker }
-import ./playing { QuietSpeaker, begin_night_in, open_phone, text_of }
+import ./playing { QuietSpeaker, begin_night_in, open_phone, tend, text_of }
+import ./rules/house { Weather }
 
 with test_tabs, Speaker = QuietSpeaker {}
 
@@ -33,4 +34,30 @@ test "on its side, a phone shows the house and its controls together, and it can
   wait(2400ms)
   expect text_of(tab, ".time, .tending h2") == "11:25 pm | Furnace" and tab.is_enabled("Louder")
   expect out_of_view(tab, ".stage, .dial", height, width) == []
+}
+
+const sideways_screens: List<(Int, Int)> = [
+  (640, 340), (667, 331), (667, 375), (740, 360), (844, 340), (844, 390), (956, 440),
+]
+
+// The lower screens are what's left below a browser's own bars.
+test "on its side, any phone has all that's needed to play in view, whatever the night brings" {
+  set_time_limit(240s)
+  tab = begin_night_in(open_phone(844, 390), each(Weather.still, Weather.gale), :open)
+  needed = "#top-bar > *, .stage, .notice, .gauge, .tending, .tending button"
+  for pulse in 0..168 {
+    if tab.count(css(".tending")) == 0 { break }
+    (width, height) = sideways_screens[pulse % sideways_screens.size]
+    tab.resize(width, height)
+    expect out_of_view(tab, needed, width, height) == []
+
+    // None is squeezed or covered to make room.
+    parts = tab.bounding_boxes(css(".stage, #top-bar, .notice, .gauge, .tending"))
+    for index, part in parts {
+      expect part.width >= 0.4 * F64(width)
+        and not parts[..index].any(other => other.overlaps(part))
+    }
+
+    tend(tab, 1)
+  }
 }
