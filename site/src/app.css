@@ -8,3 +8,14 @@ main { max-width: max(62rem, (100dvh - 13rem) * 900 / 688 + 27.25rem); margin: 0
   .board { grid-template-columns: minmax(0, 1fr); gap: 0.5rem }
   .column { display: contents }
 }
+
+/* On a phone that's on its side, the top bar is over the house, and the controls have the full height beside them. */
+@media (max-height: 30rem) and (min-width: 35rem) {
+  main:has(.vigil) {
+    display: grid; grid-template-rows: auto 1fr; column-gap: 0.5rem;
+    grid-template-columns: minmax(0, calc((100dvh - 3.5rem) * 900 / 688)) minmax(19rem, 1fr);
+  }
+  .vigil { display: contents }
+  .vigil .column { display: flex; grid-area: 2 / 1; gap: 0.25rem }
+  .vigil .column + .column { grid-area: 1 / 2 / 3; padding-top: 0.25rem }
+}

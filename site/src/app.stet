@@ -48,7 +48,7 @@ view Bedtime() {
 }
 
 view Vigil() {
-  <div class="board">
+  <div class="board vigil">
     <div class="column">
       <Stage/>
       <section class="panel so-far" aria-label="The night so far">

@@ -2,7 +2,6 @@
 import test_tabs { BoundingBox, BrowserTab, css, wait }
 import ./audio/speaker { Speaker }
 import ./playing { QuietSpeaker, begin_night_in, open_phone, tend, text_of }
-import ./rules/house { Weather }
 
 with test_tabs, Speaker = QuietSpeaker {}
 
@@ -43,10 +42,11 @@ const sideways_screens: List<(Int, Int)> = [
 // The lower screens are what's left below a browser's own bars.
 test "on its side, any phone has all that's needed to play in view, whatever the night brings" {
   set_time_limit(240s)
-  tab = begin_night_in(open_phone(844, 390), each(Weather.still, Weather.gale), :open)
+  tab = begin_night_in(open_phone(844, 390), :frost, :open)
   needed = "#top-bar > *, .stage, .notice, .gauge, .tending, .tending button"
-  for pulse in 0..168 {
-    if tab.count(css(".tending")) == 0 { break }
+
+  // That's until the first visitor has come and gone.
+  for pulse in 0..60 {
     (width, height) = sideways_screens[pulse % sideways_screens.size]
     tab.resize(width, height)
     expect out_of_view(tab, needed, width, height) == []

@@ -8,3 +8,8 @@ svg { grid-row: span 3; align-self: center; border-radius: 50%; background: #d9d
 .fill { height: 100%; background: var(--tone); transition: width 0.3s linear, background 0.6s }
 .reason { min-height: 2lh; color: var(--muted-foreground); font-size: 0.82rem; line-height: 1.15 }
 .awake .reason { color: var(--alarm) }
+
+@media (max-height: 30rem) and (min-width: 35rem) {
+  .gauge { grid-template-columns: 3rem 1fr; gap: 0.15rem 0.6rem; padding: 0.25rem 0.6rem }
+  h2 { font-size: 1rem }
+}

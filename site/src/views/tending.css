@@ -27,3 +27,8 @@ header { display: flex; align-items: center; gap: 0.5rem }
 .elsewhere { margin-top: auto; color: var(--muted-foreground) }
 .elsewhere button { gap: 0.3em; color: var(--candle) }
 .elsewhere button.trouble { color: var(--alarm) }
+
+@media (max-height: 30rem) and (min-width: 35rem) {
+  .tending { gap: 0.25rem; min-height: 13rem; padding: 0.35rem 0.6rem; font-size: 0.875rem }
+  .advice + .main-move { margin-top: 3rem }
+}
