@@ -1,6 +1,9 @@
+import random { Rng }
 import test_tabs { BrowserTab, css, wait }
 import ../audio/speaker { Speaker }
-import ../playing { QuietSpeaker, begin_night_in, neglect, open_phone, played, text_of }
+import ../playing {
+  QuietSpeaker, begin_night, begin_night_in, neglect, open_phone, played, text_of,
+}
 
 with test_tabs, Speaker = QuietSpeaker {}
 
@@ -58,4 +61,68 @@ test "a tap or a sideways drag chooses where to listen from, and a swipe lets th
     wait(900ms)
     expect played()[count..] == night[24..27]
   }
+}
+
+// Scrolls by a wheel, or by one finger or two, from somewhere on the graph. A finger may wobble
+// first, may go at a slant, and may turn sideways once the page is moving.
+fn scroll_somehow(tab: BrowserTab, edit rng: Rng) {
+  reel = css(".reel")
+  (x, y) = (F64(rng.between(0, 200)), F64(rng.between(70, 150)))
+  down = F64(rng.between(50, 120)) * (if graph_top(tab) < 300.0 { 1.0 } else { -1.0 })
+  if rng.chance(0.15) { return tab.scroll_by(reel, 0.0, -down) }
+
+  fingers = if rng.chance(0.25) { 2 } else { 1 }
+  slant = down * F64(rng.between(-7, 7)) / 10.0
+  for finger in 1..=fingers { tab.finger_down(reel, x + 30.0 * F64(finger - 1), y, finger) }
+  tab.finger_move(reel, x + F64(rng.between(-10, 10)), y)
+  if rng.chance(0.5) { wait(300ms) }
+  for finger in 1..=fingers {
+    tab.finger_move(reel, x + 30.0 * F64(finger - 1) + slant, y + down, finger)
+  }
+
+  if fingers == 1 and rng.chance(0.3) { tab.finger_move(reel, x + 150.0, y) }
+  for finger in 1..=fingers { tab.finger_up(finger) }
+}
+
+// A night takes seconds to play, so the scrolls are drawn from one seed.
+test "scrolling never starts, moves or stops the replay" {
+  set_time_limit(240s)
+  var rng = random.new(1)
+  tab = report_on_a_phone()
+  night = played()
+  for is_listening in [false, true] {
+    if is_listening { tab.tap("Listen to the night") }
+    for _ in 0..16 {
+      scroll_somehow(tab, edit rng)
+      wait(300ms)
+      replay = copy played()[night.size..]
+      expect replay.is_empty() != is_listening and replay == night[..replay.size]
+      expect tab.is_visible("Stop listening") == is_listening
+      expect tab.value("Listen from")
+        == "{(if is_listening { replay.size } else { night.size }) - 1}"
+    }
+  }
+}
+
+test "the mouse chooses as it's pressed and dragged, and the keys go on from there" {
+  set_time_limit(120s)
+  tab = begin_night()
+  neglect(tab)
+  night = played()
+  reel = css(".reel")
+  tab.point_at(reel, x_of(tab, 48), 90.0)
+  expect tab.is_visible("Listen to the night")
+  tab.pointer_down()
+  expect tab.value("Listen from") == "48"
+  tab.point_at(reel, -40.0, -40.0)
+  expect tab.value("Listen from") == "0"
+  tab.point_at(reel, x_of(tab, 24), 90.0)
+  wait(600ms)
+  tab.pointer_up()
+  tab.point_at(reel, x_of(tab, 100), 90.0)
+  wait(600ms)
+  expect played()[night.size..] == night[24..28]
+
+  tab.press("left")
+  expect tab.value("Listen from") == "26"
 }
