@@ -18,13 +18,9 @@ li { display: flex; align-items: center; gap: 0.6rem; margin: 0 }
 .playhead-time { margin-right: auto; font: 1.2rem var(--font-heading) }
 .tape { position: relative; display: flex; flex-direction: column }
 
-/* An invisible slider lies under the graph, and only the graph's marks take the pointer from it. */
+/* The reel lies under the graph, and only the graph's marks take the pointer from it. */
 .tape > :global(:not(.reel)) { pointer-events: none }
 .tape :global(.mark) { pointer-events: auto }
-.reel { position: absolute; inset: 0 0 0 var(--graph-gutter) }
-.reel input { width: calc(100% + 1rem); max-width: none; height: 100%; margin: 0 -0.5rem; opacity: 0; cursor: pointer }
-.reel:has(:focus-visible) { outline: 2px solid var(--candle); outline-offset: 4px }
-.playhead { position: absolute; inset-block: 0; width: 1px; background: var(--foreground); pointer-events: none }
 
 .stirs li, .visits li { padding: 0.4rem 0; border-top: 1px solid #23274c; line-height: 1.25 }
 .stirs div, .visits p { flex: 1 }

@@ -2,14 +2,15 @@
 import icons { Icon }
 import ../game
 import ../picture/scene { Scene }
-import ../rules/night { steps_per_night, time_at }
+import ../rules/night { time_at }
 import ../rules/outdoors { Visit }
 import ../rules/report { Star, music_percent, stars, tally, visits_begun }
 import ../rules/sleeper { Entry, Sleeper }
 import ../rules/sounds { steps_per_bar }
 import ../rules/stirs { Stir, percent_awake }
 import ./evening { title }
-import ./graph { MusicLanes, UnrestGraph, across }
+import ./graph { MusicLanes, UnrestGraph }
+import ./reel { Reel }
 import ./score { Score }
 
 // A stir is played from this far before its peak, so that the player hears what led up to it.
@@ -81,18 +82,7 @@ view Recording() {
       <span class="muted wide-only">"Click the graph to listen from there."</span>
     </header>
     <div class="tape">
-      <div class="reel">
-        <input
-          type="range"
-          aria-label="Listen from"
-          aria-valuetext={time_at(game.playhead)}
-          min="0"
-          max={steps_per_night}
-          value={game.playhead}
-          on.input={game.listen_from(value)}
-        />
-        <div class="playhead" style.left="{across(game.playhead)}%"></div>
-      </div>
+      <Reel/>
       <UnrestGraph night={game.tonight}/>
       <MusicLanes diary={game.tonight.sleeper.diary}/>
     </div>

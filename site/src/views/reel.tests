@@ -80,7 +80,7 @@ fn scroll_somehow(tab: BrowserTab, edit rng: Rng) {
     tab.finger_move(reel, x + 30.0 * F64(finger - 1) + slant, y + down, finger)
   }
 
-  if fingers == 1 and rng.chance(0.3) { tab.finger_move(reel, x + 150.0, y) }
+  if fingers == 1 and rng.chance(0.3) { tab.finger_move(reel, x - 100.0, y) }
   for finger in 1..=fingers { tab.finger_up(finger) }
 }
 
@@ -110,10 +110,15 @@ test "the mouse chooses as it's pressed and dragged, and the keys go on from the
   neglect(tab)
   night = played()
   reel = css(".reel")
+
+  // The lower part of the graph is off the screen, and stays there.
+  tab.resize(1280, 560)
   tab.point_at(reel, x_of(tab, 48), 90.0)
+  top = graph_top(tab)
+  expect top + tab.bounding_box(reel).height > 560.0
   expect tab.is_visible("Listen to the night")
   tab.pointer_down()
-  expect tab.value("Listen from") == "48"
+  expect tab.value("Listen from") == "48" and graph_top(tab) == top
   tab.point_at(reel, -40.0, -40.0)
   expect tab.value("Listen from") == "0"
   tab.point_at(reel, x_of(tab, 24), 90.0)
