@@ -10,7 +10,13 @@ const types = { ".html": "text/html", ".js": "text/javascript", ".css": "text/cs
 
 // Runs `session` in the page, so it can use nothing but the `recorder` that it's given. The
 // recording has room for this many seconds. Returns what `session` returns.
-export async function record(site, seconds, session) {
+export function record(site, seconds, session) {
+  return visit(site, seconds, page => page.run(session))
+}
+
+// Gives `use` the open page, whose `run` is like `record`, and whose `send` takes any of the
+// DevTools protocol's commands.
+export async function visit(site, seconds, use) {
   const server = await serve(site)
   const profile = await mkdtemp(join(tmpdir(), "almost-asleep-"))
   const chromium = start(profile)
@@ -28,13 +34,17 @@ export async function record(site, seconds, session) {
     await send("Page.navigate", { url: `http://127.0.0.1:${server.address().port}/` })
     await loaded
 
-    const { result, exceptionDetails } = await send("Runtime.evaluate", {
-      expression: `recorder.ready().then(() => (${session})(recorder))`,
-      awaitPromise: true,
-      returnByValue: true,
-    })
-    if (exceptionDetails) throw new Error(result.description)
-    return result.value
+    async function run(session, argument = null) {
+      const { result, exceptionDetails } = await send("Runtime.evaluate", {
+        expression: `recorder.ready().then(() => (${session})(recorder, ${JSON.stringify(argument)}))`,
+        awaitPromise: true,
+        returnByValue: true,
+      })
+      if (exceptionDetails) throw new Error(result.description)
+      return result.value
+    }
+
+    return await use({ run, send })
   } finally {
     await chromium.close()
     server.close()
