@@ -58,8 +58,8 @@ export async function contrastOfWords(page, selector) {
   return contrast(pixels.reduce((a, b) => Math.min(a, b)), pixels.reduce((a, b) => Math.max(a, b)))
 }
 
-// The most that any pixel changes, as a contrast, when the matches are hidden. The selector may end
-// in a pseudo-element.
+// Hides the matches, and returns the contrast that a fifth of the changed pixels reach. The rest may
+// be a blurred edge. The selector may end in a pseudo-element.
 export async function contrastOfShape(page, selector) {
   await page.run((_, selector) => {
     document.adoptedStyleSheets = [new CSSStyleSheet()]
@@ -75,5 +75,36 @@ export async function contrastOfShape(page, selector) {
       return pictures.now(box).map((shade, at) => [shade, without[at]]).filter(([a, b]) => a !== b)
     })
   }, selector)
-  return changes.reduce((most, [a, b]) => Math.max(most, contrast(a, b)), 1)
+  const contrasts = changes.map(([a, b]) => contrast(a, b)).sort((a, b) => b - a)
+  return contrasts[Math.floor(contrasts.length / 5)] ?? 1
+}
+
+// Returns a selector for each element that has words, and one for each kind of shape, apart from
+// those that match `except`. A shape is an icon, a pseudo-element or an element that's empty.
+export function allThatIsDrawn(page, except) {
+  return page.run((_, except) => {
+    const words = [], shapes = new Set()
+    const nameOf = element => [element.localName, ...element.classList].join(".").replace(/.slot-\d/, "")
+    for (const [index, element] of document.querySelectorAll("main *").entries()) {
+      const { width, height } = element.getBoundingClientRect()
+      if (!element.checkVisibility({ opacityProperty: true }) || Math.max(width, height) < 2) continue
+      if (element.matches(except) || element.parentElement.closest(".glyph")) continue
+
+      const kind = `${nameOf(element.parentElement)} ${nameOf(element)}`
+      element.dataset.kind = kind
+      element.dataset.index = index
+      const selector = `[data-kind="${kind}"]`
+      if ([...element.childNodes].some(node => node instanceof Text && node.data.trim())) {
+        words.push(`${selector}[data-index="${index}"]`)
+      } else if (element.childElementCount === 0 || element.matches(".glyph")) {
+        shapes.add(selector)
+      }
+
+      for (const pseudo of ["::before", "::after"]) {
+        if (getComputedStyle(element, pseudo).content !== "none") shapes.add(selector + pseudo)
+      }
+    }
+
+    return { words, shapes: [...shapes] }
+  }, except)
 }
