@@ -47,3 +47,9 @@ button { touch-action: manipulation }
 @media (prefers-reduced-motion: reduce) {
   * { animation: none !important }
 }
+
+/* Forced colors have none for an alarm. This red can be seen on both black and white. */
+@media (forced-colors: active) {
+  .panel { --alarm: #e8342a }
+  .stir-number { border: 1px solid }
+}

@@ -15,3 +15,8 @@ small { color: var(--muted-foreground) }
 .footnote { text-align: center }
 
 .best { display: flex; grid-area: 1 / 2 / 3; align-self: center; gap: 2px; color: #565c96 }
+
+@media (forced-colors: active) {
+  .nights button[aria-pressed=true] { border-color: Highlight; outline: 2px solid Highlight; color: ButtonText; forced-color-adjust: auto }
+  .nights button:focus-visible { outline: 2px dashed ButtonText; outline-offset: 2px }
+}

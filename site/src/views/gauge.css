@@ -13,3 +13,8 @@ svg { grid-row: span 3; align-self: center; border-radius: 50%; background: #d9d
   .gauge { grid-template-columns: 3rem 1fr; gap: 0.15rem 0.6rem; padding: 0.25rem 0.6rem }
   h2 { font-size: 1rem }
 }
+
+@media (forced-colors: active) {
+  .track { height: 10px; border: 1px solid }
+  .fill { background: Highlight }
+}

@@ -39,3 +39,10 @@ rect { fill: var(--tone) }
   .lifted-if-wide .mark { top: calc(-1.15rem - var(--lift)) }
   .lifted-if-wide .stem { display: block }
 }
+
+@media (forced-colors: active) {
+  polyline { stroke: CanvasText }
+  rect { fill: Highlight }
+  .lying-awake { fill-opacity: 1 }
+  .stem, .stem::after { background: CanvasText }
+}

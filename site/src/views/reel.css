@@ -6,3 +6,7 @@
 
 input { width: 100%; max-width: none; height: 100%; margin: 0; opacity: 0; pointer-events: none }
 .playhead { position: absolute; inset-block: 0; width: 1px; background: var(--foreground); pointer-events: none }
+
+@media (forced-colors: active) {
+  .playhead { background: CanvasText }
+}

@@ -22,3 +22,14 @@ rect { fill: #ffffff18 }
 .masked circle { opacity: 0.3 }
 .sudden .dot { fill: var(--alarm) }
 .missed .ring { stroke: var(--alarm); stroke-width: 1.8 }
+
+@media (forced-colors: active) {
+  .key::before { background: Highlight; forced-color-adjust: none }
+  .key.expected::before { border-color: CanvasText }
+  .key.masked::before { background: gray; opacity: 1 }
+  .dot { fill: Highlight }
+  .ring { stroke: CanvasText }
+  .masked circle { opacity: 1 }
+  .masked .dot { fill: gray }
+  rect { fill: CanvasText; fill-opacity: 0.15 }
+}

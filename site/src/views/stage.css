@@ -1,4 +1,5 @@
-.stage { position: relative; overflow: hidden; border-radius: 14px; container-type: inline-size }
+/* The picture is dark whatever colors are forced, so what's drawn over it keeps its own. */
+.stage { position: relative; overflow: hidden; border-radius: 14px; container-type: inline-size; forced-color-adjust: none }
 .stage > :global(svg) { display: block; width: 100% }
 
 .hotspot {

@@ -32,3 +32,11 @@ header { display: flex; align-items: center; gap: 0.5rem }
   .tending { gap: 0.25rem; min-height: 13rem; padding: 0.35rem 0.6rem; font-size: 0.875rem }
   .advice + .main-move { margin-top: 3rem }
 }
+
+@media (forced-colors: active) {
+  .notch { --tone: Highlight; --border: Canvas; border: 1px solid CanvasText; forced-color-adjust: none }
+  .accustomed::before { background: CanvasText }
+  .nudge { border-color: ButtonText; outline-color: CanvasText; background: ButtonFace; color: ButtonText; forced-color-adjust: none }
+  .nudge.now { border-color: ButtonText; background: ButtonText; color: ButtonFace }
+  .nudge .light { background: currentColor; color: inherit; box-shadow: none }
+}
