@@ -1,5 +1,5 @@
 // How the page fits a phone's screen.
-import test_tabs { BoundingBox, BrowserTab, css, wait }
+import test_tabs { BoundingBox, BrowserTab, css, open_tab, wait }
 import ./audio/speaker { Speaker }
 import ./playing { QuietSpeaker, begin_night_in, open_phone, tend, text_of }
 
@@ -59,5 +59,20 @@ test "on its side, any phone has all that's needed to play in view, whatever the
     }
 
     tend(tab, 1)
+  }
+}
+
+test "on the narrowest phones, the clock's notches can be seen, and every button is on the screen" {
+  set_time_limit(120s)
+  tab = begin_night_in(if each(true, false) { open_phone(320, 700) } else { open_tab("/") })
+  tab.click("Clock")
+  wait(300ms)
+  for width in [320, 344, 360] {
+    tab.resize(width, 700)
+    notches = tab.bounding_boxes(css(".notch"))
+    expect notches.size == 7 and tab.count(css(".notch.lit")) == 6
+    expect (try notches.map(notch => notch.width).min()) >= 6.0
+    expect out_of_view(tab, ".dial button, #top-bar button", width, 700) == []
+    expect not tab.overflows_horizontally(css("html"))
   }
 }
