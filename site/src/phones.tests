@@ -1,7 +1,7 @@
 // How the page fits a phone's screen.
 import test_tabs { BoundingBox, BrowserTab, css, open_tab, wait }
 import ./audio/speaker { Speaker }
-import ./playing { QuietSpeaker, begin_night_in, open_phone, tend, text_of }
+import ./playing { QuietSpeaker, begin_night_in, neglect, open_phone, tend, text_of }
 
 with test_tabs, Speaker = QuietSpeaker {}
 
@@ -75,4 +75,39 @@ test "on the narrowest phones, the clock's notches can be seen, and every button
     expect out_of_view(tab, ".dial button, #top-bar button", width, 700) == []
     expect not tab.overflows_horizontally(css("html"))
   }
+}
+
+fn check_width(tab: BrowserTab, width: Int, height: Int) {
+  tab.resize(width, height)
+  boxes = tab.bounding_boxes(css("main :not(svg *, .vigil, .column)"))
+  expect boxes.filter(box => box.x < 0.0 or box.x + box.width > F64(width)) == []
+  for holder in ["html", "#top-bar", ".panel", ".panel > :is(header, .dial, .outcome)"] {
+    if tab.count(css(holder)) > 0 { expect not tab.overflows_horizontally(css(holder)) }
+  }
+
+  if tab.count(css(".notch")) > 0 {
+    expect tab.bounding_boxes(css(".notch")).filter(notch => notch.width < 6.0) == []
+  }
+}
+
+test "from 320 pixels up, no notch is too thin to see and nothing sticks out, on any screen" {
+  set_time_limit(240s)
+  upright: List<(Int, Int)> = [320, 344, 360, 375, 390, 430].map(width => (width, 700))
+  screens = upright + sideways_screens
+  tab = open_phone(320, 700)
+  for (width, height) in screens { check_width(tab, width, height) }
+
+  // Every other pulse is on the narrowest screen.
+  _ = begin_night_in(tab, :frost, :open)
+  for pulse in 0..60 {
+    (width, height) = screens[if pulse % 2 == 0 { 0 } else { pulse / 2 % screens.size }]
+    check_width(tab, width, height)
+    tend(tab, 1)
+  }
+
+  tab.tap("Pause")
+  for (width, height) in screens { check_width(tab, width, height) }
+  tab.tap("Carry on")
+  neglect(tab)
+  for (width, height) in screens { check_width(tab, width, height) }
 }
