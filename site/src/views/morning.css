@@ -30,3 +30,7 @@ li { display: flex; align-items: center; gap: 0.6rem; margin: 0 }
   .morning { grid-template-columns: minmax(0, 1fr) }
   .picture { grid-column: 1 }
 }
+
+@media (max-width: 22rem) {
+  dl { gap: 0.5rem }
+}

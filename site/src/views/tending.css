@@ -6,9 +6,9 @@ header { display: flex; align-items: center; gap: 0.5rem }
 .condition.trouble { color: var(--alarm); font-weight: 600 }
 .advice { min-height: 2lh; line-height: 1.3 }
 
-.dial { display: flex; align-items: center; gap: 0.25rem; height: 2.75rem }
+.dial { display: flex; align-items: center; gap: 0.25rem; height: 2.75rem; container-type: inline-size }
 .notches { position: relative; display: flex; flex: 1; align-items: end; gap: 3px; height: 26px; margin: 0 1.1rem 1rem }
-.notch { flex: 1; border-radius: 2px; background: var(--border) }
+.notch { flex: 1; min-width: 6px; border-radius: 2px; background: var(--border) }
 /* A fading hum may be between two notches. */
 .notch.lit { background: linear-gradient(to right, var(--tone) var(--filled), var(--border) 0) }
 .accustomed {
@@ -16,6 +16,11 @@ header { display: flex; align-items: center; gap: 0.5rem }
   color: var(--muted-foreground); font-size: 0.68rem; white-space: nowrap;
 }
 .accustomed::before { content: ""; position: absolute; left: calc(50% - 1px); bottom: 90%; width: 2px; height: 30px; background: var(--foreground) }
+
+@container (width < 20rem) {
+  .dial button { padding-inline: 0.45rem; font-size: 0.875rem }
+  .notches { gap: 2px; margin-inline: 0.9rem }
+}
 
 .main-move { width: 100%; height: 2.9rem }
 .advice + .main-move { margin-top: 3.2rem }
