@@ -149,3 +149,51 @@ test "with the windows shut, a fan at four notches has no main button, and Space
   wait(6s)
   expect tab.count(css(".main-move")) == 0 and dial(tab) == (4, ["100%", "100%", "100%", "100%"])
 }
+
+// The ghost is at the radiator, which has three beats to go, and a pulse is 200 ms away.
+fn just_before_a_pulse() -> BrowserTab {
+  tab = begin_night()
+  tab.click("Radiator")
+  wait(3200ms)
+  tab.set_frame_rate(100)
+  wait(50ms)
+  tab
+}
+
+fn nudge(tab: BrowserTab, is_by_key: Bool) {
+  if is_by_key { tab.press("space") } else { tab.click("Nudge") }
+}
+
+test "a double click that begins while Nudge is lit is no bump, though the pulse has had its nudge" {
+  is_by_key = each(false, true)
+  tab = just_before_a_pulse()
+  var now_ms = -200
+  for at_ms in each<List<Int>>([-150, 240, 370], [-150, -20, 240, 370]) {
+    wait(Duration.from_ms(at_ms - replace(edit now_ms, at_ms)))
+    expect tab.count(css(".nudge.now")) == if at_ms == 370 { 0 } else { 1 }
+    nudge(tab, is_by_key)
+  }
+
+  expect text_of(tab, ".nudge") == "Nudge it into time: 2 to go"
+
+  // A bump would be a knock of 30, by itself or on top of one of these.
+  wait(600ms)
+  expect loudness_of(:radiator).all(loudness => loudness is 0 | 40)
+}
+
+test "clicking Nudge every 200 ms bumps the radiator between two pulses" {
+  is_by_key = each(false, true)
+  tab = just_before_a_pulse()
+  var labels = List<Text>()
+  for _ in 0..7 {
+    wait(200ms)
+    nudge(tab, is_by_key)
+    labels.push(text_of(tab, ".nudge"))
+  }
+
+  expect labels[..4] == List.filled(4, "Nudge it into time: 2 to go")
+  expect labels[4..6] == List.filled(2, "Bumped it! Wait for the lights to meet")
+  expect labels[6] == "Nudge it into time: 1 to go"
+  wait(600ms)
+  expect loudness_of(:radiator).count(loudness => loudness is 30 | 70) == 1
+}
