@@ -23,7 +23,11 @@ pub fn begin_night(weather: Weather = :still, windows: Windows = :shut) -> Brows
   begin_night_in(open_tab("/"), weather, windows)
 }
 
-pub fn begin_night_in(tab: BrowserTab, weather: Weather = :still, windows: Windows = :shut) -> BrowserTab {
+pub fn begin_night_in(
+  tab: BrowserTab,
+  weather: Weather = :still,
+  windows: Windows = :shut,
+) -> BrowserTab {
   tab.set_frame_rate(20)
   tab.click(title(weather))
   if windows == :open { tab.click("Open the windows") }

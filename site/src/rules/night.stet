@@ -32,6 +32,8 @@ pub type Night {
   pub readonly walker: Walker = Walker(),
   pub readonly elapsed_ms: Size = 0,
   pub readonly last_nudge: Nudge? = none,
+  // Every click on Nudge that was made while it was lit, whatever came of it.
+  lit_clicks: ProofOnly<List<Nudge>> = proof_only([]),
 }
   claim @house.is_in_order()
   claim @sleeper.diary.size <= steps_per_night
@@ -116,6 +118,7 @@ pub fn Night.advance(edit self, ms: Size) {
 
   // Neither time nor a move changes the windows or what the visitors will do.
   claim identical(@outdoors, old @outdoors)
+  claim @lit_clicks == old @lit_clicks
 
   // Time begins no fade and ends none, and takes one step off each for every step that she hears.
   claim every index, thing in @house.things {
@@ -211,6 +214,30 @@ pub fn Night.make(edit self, move: Move) {
     }
   }
 
+  spec is_click = move == :nudge and (old self).allows(move)
+  spec is_lit = is_click and (old self).is_on_pulse()
+  claim @lit_clicks == if is_lit { old @lit_clicks + [(old self).click()] } else { old @lit_clicks }
+
+  // A click within half a second of a lit one on the same thing is never a bump.
+  claim every index, thing in @house.things {
+    every click in old @lit_clicks {
+      if is_click and click.source == thing.source and @elapsed_ms - click.at_ms <= 500 {
+        thing.ringing == (old @house.things)[index].ringing
+      }
+    }
+  }
+
+  // The first lit click of each pulse puts one of that thing's beats right, and no other move does.
+  claim every index, thing in @house.things {
+    is_first = is_lit
+      and (old @walker).reached() == thing.source
+      and not any click in old @lit_clicks {
+        click.source == thing.source and click.pulse == @nearest_pulse()
+      }
+
+    thing.strays == (old @house.things)[index].strays - (if is_first { 1 } else { 0 })
+  }
+
   if not @allows(move) { return }
   match move {
     :go_to(source) if source.kind == :visitor => @walker.head_for(hum_of(source.range))
@@ -227,17 +254,21 @@ pub fn Night.make(edit self, move: Move) {
 
 fn Night.reached(self) -> Source { @walker.reached() else panic("nothing is in reach") }
 
-// A nudge off the pulse bumps the thing.
-fn Night.nudge(edit self) {
-  proved require @allows(:nudge)
-
-  nudge = Nudge {
+fn Night.click(self) -> Nudge {
+  Nudge {
     source: @reached(),
     at_ms: @elapsed_ms,
     pulse: @nearest_pulse(),
     is_on_time: @is_on_pulse(),
   }
+}
 
+// A nudge off the pulse bumps the thing.
+fn Night.nudge(edit self) {
+  proved require @allows(:nudge)
+
+  nudge = @click()
+  if nudge.is_on_time { @lit_clicks = proof_only(@lit_clicks + [nudge]) }
   if @last_nudge is some(last) and nudge.repeats(last) { return }
   @last_nudge = nudge
   edit thing = @house.thing(nudge.source)

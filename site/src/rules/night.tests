@@ -117,6 +117,45 @@ test "nudging one thing doesn't change a nudge of the next" (first_ms: PulseMs, 
   expect both.house.thing(:chime) == chime_only.house.thing(:chime)
 }
 
+// A wait of 0 to 700 ms before a click. Whole hundredths often land just on a limit.
+type Hundredths = Int where 0 <= it <= 70
+type Lead = wait(Hundredths) | brief_wait(Hundredths) | dash_to_the_other
+
+data Click { source: Source, at_ms: Int, is_lit: Bool, is_bump: Bool }
+
+test "any run of clicks on Nudge does what README.md says" (first_ms: PulseMs, leads: List<Lead>) {
+  var night = between_chair_and_chime(first_ms), clicks = List<Click>()
+  for lead in leads {
+    match lead {
+      :wait(hundredths) => night.advance(10 * hundredths)
+      :brief_wait(hundredths) => night.advance(3 * hundredths)
+      :dash_to_the_other => {
+        night.make(:go_to(if night.reached() == :chime { :rocker } else { :chime }))
+        night.make(:hurry)
+        night.advance(313)
+      }
+    }
+
+    if night.ending() is not none { break }
+    (source, at_ms) = (night.reached(), night.elapsed_ms)
+    night.house.thing(source).slip()
+
+    // Nudge is lit for 420 ms, from 160 ms before each pulse.
+    is_lit = (at_ms + 160) % 1200 <= 420
+    earlier = clicks.filter(click => click.source == source)
+    is_first_of_pulse = not earlier.any(click => click.is_lit and at_ms - click.at_ms <= 420)
+    is_bump = not is_lit
+      and not earlier.any(click => (click.is_lit or click.is_bump) and at_ms - click.at_ms <= 500)
+    clicks.push(Click { source, at_ms, is_lit, is_bump })
+
+    var expected = copy night.house
+    if is_lit and is_first_of_pulse { expected.thing(source).nudge() }
+    if is_bump { expected.thing(source).bump() }
+    night.make(:nudge)
+    expect night.house.things == expected.things
+  }
+}
+
 test "a nudge off the pulse makes a noise" {
   var night = standing_at(:radiator)
   night.advance(600)

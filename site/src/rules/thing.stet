@@ -51,7 +51,7 @@ pub type Thing {
   pub readonly fade_steps_left: Size? = none,
   strikes: List<Slot> = [],
   // A crash or a bump that's still dying away.
-  ringing: Loudness = 0,
+  pub readonly ringing: Loudness = 0,
 }
   // A visitor is no thing, so nothing can tend it or bump it.
   claim @source.kind != :visitor
