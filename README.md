@@ -206,8 +206,10 @@ another browser, and nobody has yet judged the sound by ear.
 - A call that comes while she lies awake counts among a visit's calls, but doesn't startle her. The
   one that wakes her does. A missing call may add to her unrest, but isn't counted as a call.
 - She earns her stars even if she's awake at six, since only a third awakening loses the night.
-- The second half of a double click on Nudge is never a bump, if it comes within half a second.
-  Each pulse puts only one of a thing's beats right, but a nudge of another thing always counts.
+- A click on Nudge while it's unlit is no bump if it comes within half a second after a lit click on
+  that thing, or after a bump of it. It does nothing, and starts no half second of its own. Any other
+  unlit click is a bump, so clicking away doesn't pay. Space does the same.
+- Each pulse puts only one of a thing's beats right, but a nudge of another thing always counts.
 - Pausing or leaving the tab stops the night, so it's no silence to her. No key moves the ghost or
   tends anything during a pause. A shortcut's key that's held down counts once.
 - Muting affects only you, and ends neither a pause nor a replay. Notes that have begun ring out.

@@ -22,7 +22,7 @@ pub type Ending = dawn | gave_up
 
 pub type Move = go_to(Source) | hurry | softer | louder | stop | nudge | rescue | let_fade
 
-// The player's latest nudge, and the pulse that it was nearest to.
+// A click on Nudge, and the pulse that it was nearest to.
 pub data Nudge { source: Source, at_ms: Size, pulse: Int, is_on_time: Bool }
 
 pub type Night {
@@ -31,7 +31,8 @@ pub type Night {
   pub readonly sleeper: Sleeper,
   pub readonly walker: Walker = Walker(),
   pub readonly elapsed_ms: Size = 0,
-  pub readonly last_nudge: Nudge? = none,
+  // Each thing's latest lit click or bump.
+  pub readonly last_nudges: Map<Source, Nudge> = Map(),
   // Every click on Nudge that was made while it was lit, whatever came of it.
   lit_clicks: ProofOnly<List<Nudge>> = proof_only([]),
 }
@@ -50,6 +51,20 @@ pub type Night {
   claim every slot in 0..steps_per_bar { is_quiet_outside(@sleeper.memory.expected(slot)) }
   // While she both expects and hears its hum at four notches, a visitor never startles her.
   claim every entry in @sleeper.diary { hums_cover_visitors(entry.beat) }
+  // A thing's latest nudge is its latest lit click, or else a bump that came after that pulse.
+  claim every source, last in @last_nudges {
+    last.source == source
+      and last.at_ms <= @elapsed_ms
+      and (not last.is_on_time or @lit_clicks.has(last))
+  }
+  claim every click in @lit_clicks {
+    click.is_on_time
+      and click.at_ms >= click.pulse * pulse_ms - earliest_nudge_ms
+      and @last_nudges.get(click.source) is some(last)
+      and last.at_ms >= click.at_ms
+      and (last.at_ms > click.pulse * pulse_ms + latest_nudge_ms
+        or (last.is_on_time and last.pulse == click.pulse))
+  }
 
 spec fn is_quiet_outside(mix: Mix) -> Bool {
   every source in Source.all {
@@ -269,15 +284,17 @@ fn Night.nudge(edit self) {
 
   nudge = @click()
   if nudge.is_on_time { @lit_clicks = proof_only(@lit_clicks + [nudge]) }
-  if @last_nudge is some(last) and nudge.repeats(last) { return }
-  @last_nudge = nudge
+  is_repeat = @last_nudges.get(nudge.source) is some(last) and nudge.repeats(last)
+
+  // A lit click starts a new half second, even if its pulse has had its nudge.
+  if nudge.is_on_time or not is_repeat { @last_nudges[nudge.source] = nudge }
+  if is_repeat { return }
   edit thing = @house.thing(nudge.source)
   if nudge.is_on_time { thing.nudge() } else { thing.bump() }
 }
 
-// Each pulse puts only one beat right, and the second half of a double click is never a bump.
+// Each pulse puts only one beat right, and a miss just after a lit click or a bump does nothing.
 fn Nudge.repeats(self, last: Nudge) -> Bool {
-  if @source != last.source { return false }
   if @is_on_time { return last.is_on_time and last.pulse == @pulse }
   @at_ms - last.at_ms <= double_click_ms
 }

@@ -55,7 +55,7 @@ test "a miss that comes too late to be half of a double click is a bump" {
   night.make(:nudge)
   night.advance(501)
   night.make(:nudge)
-  expect night.last_nudge?.is_on_time == false
+  expect night.last_nudges.get(:radiator)?.is_on_time == false
 }
 
 // The player is at the rocking chair, this far into a pulse. It and the chime are out of time.
@@ -113,7 +113,7 @@ test "nudging one thing doesn't change a nudge of the next" (first_ms: PulseMs, 
   both.make(:nudge)
   chime_only.hurry_to_chime(dash_ms)
   chime_only.make(:nudge)
-  expect chime_only.last_nudge?.source == :chime
+  expect chime_only.last_nudges.has(:chime)
   expect both.house.thing(:chime) == chime_only.house.thing(:chime)
 }
 

@@ -105,8 +105,7 @@ view Dial(held: Thing) {
 view NudgeButton(held: Thing) {
   live pulse = game.tonight.nearest_pulse()
   live gap = (game.tonight.elapsed_ms - @pulse * pulse_ms).abs()
-  live has_missed = game.tonight.last_nudge is some(last)
-    and last.source == held.source
+  live has_missed = game.tonight.last_nudges.get(held.source) is some(last)
     and not last.is_on_time
     and last.pulse >= @pulse - 1
 
