@@ -8,7 +8,7 @@ music. In the morning there's a graph of each near awakening, and you can listen
 The page synthesizes all of its sound. It's written in Stet, whose pages are experimental.
 
     stet run --watch       # serves the page, and needs Node 22.15 or later
-    stet test --scripts    # needs Chromium. Only the scripts listen to the sound
+    stet test --scripts    # needs Chromium. Only the scripts check the sound and high contrast
     stet prove
 
 ## How to play
@@ -29,6 +29,12 @@ The radio covers high sounds, the fan middle ones and the furnace low ones, but 
 music in its range too. "In her ear" shows what she expected and what she heard, so the game can be
 played muted (M). P pauses it, and carries on from any pause. M also works during a pause and on
 the morning's report.
+
+On the report, a click, a tap or a sideways drag on the graph chooses where to listen from, and so
+do the arrow keys. A swipe up or down only scrolls.
+
+It can be played on a phone from 320 pixels wide. On a phone that's on its side, the controls are
+beside the house. It can also be played in high contrast (the browser's forced colors), dark or light.
 
 ### With the windows open
 
@@ -101,6 +107,15 @@ the keys, the buttons, the advice, walking and the weather. No proof rules out a
   - Proved: each keeps her awake for four bars. She gives up at the third, and otherwise the night
     runs until six. She hears each step as its time comes, and nothing once the night has ended.
 
+### Nudge
+
+- **A click within half a second after a lit one on the same thing is never a bump.**
+  - Proved: that holds for every lit click, whatever is done in between.
+  - Only tested: that a click just after a bump does nothing, and that any other unlit click is a
+    bump. So is when the button is lit.
+- **Each pulse puts only one of a thing's beats right.**
+  - Proved: the first lit click on a thing in each pulse puts one beat right, and no other move does.
+
 ### Visitors and their hums
 
 - **A visitor calls only during its visit, after its whole warning, and no move changes its calls.**
@@ -166,10 +181,19 @@ A separate model, in plain_sleeper.tests, rebuilds whole nights from the played 
 kind of weather, with the windows shut and open. The morning's graph, causes, figures and stars are
 compared with it, and so is the number of calls that startled her.
 
-The scripts in site/test record the waveform in Chromium. night_aloud.mjs plays the built page, and
+Two scripts in site/test record the waveform in Chromium. night_aloud.mjs plays the built page, and
 each_sound.mjs plays every source alone through the real speaker. They render into memory, with
 their own stand-in for a browser's rule that sound needs a click. So no test uses a loudspeaker or
 another browser, and nobody has yet judged the sound by ear.
+
+Phones and high contrast are only tested, in Chromium's emulation and not on a real device.
+
+- phones.tests checks that no notch is under 6 pixels wide and that nothing sticks out, on six upright
+  screens and on eight that are on their sides, from 568 by 320. On those eight, the house, the
+  notice, her meter and the controls have to be in view together.
+- reel.tests draws scrolls over the morning's graph, which must never start, move or stop the replay.
+- The script high_contrast.mjs takes pictures of the first screen, a night and the report in both
+  schemes, and measures the contrast of their words and shapes, apart from the pictures and shading.
 
 ## Choices that the brief left open
 
@@ -216,8 +240,18 @@ another browser, and nobody has yet judged the sound by ear.
 - Unless it's muted, the night also stands still while the browser suspends the sound or is slow to
   start it, and pauses if that lasts a second. A replay waits likewise, and then stops. If the sound
   never starts, the pause offers to carry on muted.
+- A window counts as a phone on its side if it's at most 480 pixels high and at least 560 wide. The
+  night's graph and "In her ear" are then below the rest, and the smallest such phone has no title.
+- In high contrast, the house and its flags keep their own colors, and so does the red of a jolt or
+  an awakening. The pitch ranges lose theirs, and a lit Nudge swaps its two colors.
 - The browser keeps your best stars for each night, with the windows shut and with them open. A
   reload abandons the night in progress, and shuts the windows. "Choose a night" leaves them be.
+
+## Limits
+
+- A narrow house's flags can overlap. A tap on the thing itself still reaches it.
+- Each click on the "Go to" link counts, so a double click can lead on to the next trouble.
+- A drowned rhythm's advice is the same while its hum fades, though waiting would bring it back.
 
 ## The code
 
