@@ -34,7 +34,8 @@ On the report, a click, a tap or a sideways drag on the graph chooses where to l
 do the arrow keys. A swipe up or down only scrolls.
 
 It can be played on a phone from 320 pixels wide. On a phone that's on its side, the controls are
-beside the house. It can also be played in high contrast (the browser's forced colors), dark or light.
+beside the house. It can also be played in high contrast (the browser's forced colors), whether
+that's dark or light.
 
 ### With the windows open
 
@@ -188,9 +189,9 @@ another browser, and nobody has yet judged the sound by ear.
 
 Phones and high contrast are only tested, in Chromium's emulation and not on a real device.
 
-- phones.tests checks that no notch is under 6 pixels wide and that nothing sticks out, on six upright
-  screens and on eight that are on their sides, from 568 by 320. On those eight, the house, the
-  notice, her meter and the controls have to be in view together.
+- phones.tests checks that no notch is under 6 pixels wide and that nothing sticks out, on six
+  upright screens and on eight that are on their sides, from 568 by 320. On those eight, the house,
+  the notice, her meter and the controls have to be in view together.
 - reel.tests draws scrolls over the morning's graph, which must never start, move or stop the replay.
 - The script high_contrast.mjs takes pictures of the first screen, a night and the report in both
   schemes, and measures the contrast of their words and shapes, apart from the pictures and shading.
@@ -249,7 +250,7 @@ Phones and high contrast are only tested, in Chromium's emulation and not on a r
 
 ## Limits
 
-- A narrow house's flags can overlap. A tap on the thing itself still reaches it.
+- A narrow house's flags can overlap, and a tap there goes to the one on top.
 - Each click on the "Go to" link counts, so a double click can lead on to the next trouble.
 - A drowned rhythm's advice is the same while its hum fades, though waiting would bring it back.
 
