@@ -1,6 +1,7 @@
 import ./good_ghost { follow_advice }
-import ./night { Move, thing_in }
+import ./night { Move }
 import ./report { Tally, players, tally }
+import ./staging { open_night, thing_in, wait_in_weather, walk_in_weather }
 
 // The condition that a thing is left in by each move and the wait that follows it.
 fn conditions(source: Source, moves: [(Move, Size)]) -> List<Condition> {
@@ -79,31 +80,14 @@ test "the gale can be slept through" {
   expect night.sleeper.stirs.awakenings.is_empty() and night.sleeper.voices().size == 8
 }
 
-// A still night that has been tended as the page advises, up to this step.
-pub fn open_night(order: [Source], step: Size) -> Night {
-  var seed = 0
-  while Night(:still, seed, :open).outdoors.visits.map(visit => visit.visitor) != order {
-    seed += 1
-  }
-
-  follow_advice(:still, seed, 400, :open, until: step)
-}
-
-fn Night.advance_to(edit self, step: Int) { @advance(step * 300 - @elapsed_ms) }
-
-fn Night.walk_to(edit self, source: Source) {
-  @make(:go_to(source))
-  while @walker.is_walking() { @advance(100) }
-}
-
 test "a hum that's needed comes after a noise that's getting louder, and before one out of time" {
   var night = open_night([:train, :owl, :dog], 80)
-  night.walk_to(:clock)
+  walk_in_weather(edit night, :clock)
   for source in [Source.tap, Source.rocker] { thing_in(edit night, source).act_up(5) }
   thing_in(edit night, :rocker).turn_to(30)
   expect next_errand(night) == :tap
 
-  night.walk_to(:tap)
+  walk_in_weather(edit night, :tap)
   night.make(:softer)
   for _ in 0..3 { thing_in(edit night, :tap).nudge() }
   expect next_errand(night) == :furnace
@@ -121,7 +105,7 @@ test "a hum that's needed comes after a noise that's getting louder, and before 
 
 test "the advice on a hum that's needed says how far to raise it, unless it's about to stop" {
   var night = open_night([:dog, :owl, :train], 60)
-  night.advance_to(80)
+  wait_in_weather(edit night, 80)
   expect what_to_do(night, :fan)
     == "Raise it by 4 notches, to four, to cover the dog. Go gently, a notch at a time."
   thing_in(edit night, :fan).turn_to(30)
@@ -132,24 +116,24 @@ test "the advice on a hum that's needed says how far to raise it, unless it's ab
 
 test "only the visitor's own hum is needed, from the warning until the visit ends" {
   var night = open_night([:owl, :dog, :train], 60)
-  night.advance_to(79)
+  wait_in_weather(edit night, 79)
   expect [Source.radio, :fan, :furnace].all(hum => condition_of(night, hum) == :off)
-  night.advance_to(80)
+  wait_in_weather(edit night, 80)
   expect [Source.radio, :fan, :furnace].map(hum => condition_of(night, hum))
     == [:needed, :off, :off]
 
   night = open_night([:owl, :dog, :train], 200)
   thing_in(edit night, :radio).turn_to(30)
   thing_in(edit night, :radio).rescue()
-  night.advance_to(207)
+  wait_in_weather(edit night, 207)
   expect condition_of(night, :radio) == :needed
-  night.advance_to(208)
+  wait_in_weather(edit night, 208)
   expect condition_of(night, :radio) == :no_longer_needed
 }
 
 test "a hum is no longer needed until it's off, and then it's an ordinary hum again" {
   var night = open_night([:dog, :owl, :train], 208)
-  night.walk_to(:fan)
+  walk_in_weather(edit night, :fan)
   for _ in 0..4 {
     expect condition_of(night, :fan) == :no_longer_needed and most_urgent(night) != :fan
     expect what_to_do(night, :fan).contains("Let it fade")
@@ -168,7 +152,7 @@ test "a fan that covers the dog drowns the radiator, until that's made louder th
 
   // Whatever the weather does from here is put right at once.
   for step in 336..=400 {
-    night.advance_to(step)
+    wait_in_weather(edit night, step)
     for thing in copy night.house.things {
       thing_in(edit night, thing.source).rescue()
       for _ in 0..thing.strays { thing_in(edit night, thing.source).nudge() }

@@ -1,10 +1,11 @@
 // Letting a hum fade. The dog's visit ends at step 400, which is 3:10 am, and an hour is 96 steps.
-import ./advice { Condition, condition_of, next_errand, open_night }
+import ./advice { Condition, condition_of, next_errand }
 import ./house { House }
 import ./memory { Memory }
-import ./night { Move, Night, keep_calm, thing_in, time_at }
+import ./night { Move, Night, time_at }
 import ./sleeper { Sleeper }
 import ./sounds { Mix, Source, hum_of }
+import ./staging { last_heard, open_night, thing_in, wait_in_calm, walk_in_calm }
 
 expect [392, 408, 424, 504, 512, 520].map(step => time_at(step))
   == ["3:05 am", "3:15 am", "3:25 am", "4:15 am", "4:20 am", "4:25 am"]
@@ -14,12 +15,10 @@ fn at_the_fan(step: Int) -> Night {
   var night = open_night([:owl, :dog, :train], 335)
   thing_in(edit night, :radiator).turn_to(30)
   night.make(:go_to(:fan))
-  keep_calm(edit night, step)
-  expect night.walker.reached() == :fan and night.heard(:fan) == 40
+  wait_in_calm(edit night, step)
+  expect night.walker.reached() == :fan and last_heard(night, :fan) == 40
   night
 }
-
-fn Night.heard(self, source: Source) -> Int { @sleeper.diary[@step()].beat.heard.level(source) }
 
 test "a fan that's left to fade at 3:15 reads fading until it's off, which it is by 4:15" {
   var night = at_the_fan(408)
@@ -29,22 +28,22 @@ test "a fan that's left to fade at 3:15 reads fading until it's off, which it is
   expect not night.allows(:let_fade)
   night.make(:go_to(:clock))
   for step in 409..=504 {
-    before = night.heard(:fan)
-    keep_calm(edit night, step)
-    expect before - 1 <= night.heard(:fan) <= before
-    expect condition_of(night, :fan) == if night.heard(:fan) > 0 { :fading } else { :off }
+    before = last_heard(night, :fan)
+    wait_in_calm(edit night, step)
+    expect before - 1 <= last_heard(night, :fan) <= before
+    expect condition_of(night, :fan) == if last_heard(night, :fan) > 0 { :fading } else { :off }
   }
 
-  expect night.heard(:fan) == 0 and night.house.thing(:fan).level == 0
+  expect last_heard(night, :fan) == 0 and night.house.thing(:fan).level == 0
 }
 
 test "a hum can't be left to fade while its visitor is there, or from across the room" {
   var night = at_the_fan(each(392, 399))
   expect not night.allows(:let_fade)
-  keep_calm(edit night, 400)
+  wait_in_calm(edit night, 400)
   expect night.allows(:let_fade)
   night.make(:go_to(:clock))
-  keep_calm(edit night, 401)
+  wait_in_calm(edit night, 401)
   night.make(:go_to(:fan))
   night.make(:let_fade)
   expect condition_of(night, :fan) == :no_longer_needed
@@ -53,11 +52,11 @@ test "a hum can't be left to fade while its visitor is there, or from across the
 test "with the windows shut, a fan at four notches can never be left to fade" {
   var night = Night(:still, 1)
   night.make(:go_to(:fan))
-  keep_calm(edit night, 7)
+  wait_in_calm(edit night, 7)
   for _ in 0..4 { night.make(:louder) }
   for step in 8..671 {
-    keep_calm(edit night, step)
-    expect night.heard(:fan) == 40 and not night.allows(:let_fade)
+    wait_in_calm(edit night, step)
+    expect last_heard(night, :fan) == 40 and not night.allows(:let_fade)
   }
 
   expect night.ending() is none
@@ -69,9 +68,9 @@ test "a radiator that the fan drowned is back in the music by 4:20" {
   night.make(:let_fade)
 
   // It comes back as the fan goes, and doesn't wait until that's off.
-  keep_calm(edit night, 440)
+  wait_in_calm(edit night, 440)
   expect condition_of(night, :radiator) == :singing and condition_of(night, :fan) == :fading
-  keep_calm(edit night, 512)
+  wait_in_calm(edit night, 512)
   expect condition_of(night, :radiator) == :singing
 }
 
@@ -79,13 +78,13 @@ test "Softer, Louder or Stop at 3:25 ends the fade, and leaves the fan on a whol
   (move, level) = each((Move.louder, 40), (Move.softer, 30), (Move.stop, 0))
   var night = at_the_fan(408)
   night.make(:let_fade)
-  keep_calm(edit night, 424)
-  expect night.heard(:fan) == 36
+  wait_in_calm(edit night, 424)
+  expect last_heard(night, :fan) == 36
   night.make(move)
   expect condition_of(night, :fan) == if level > 0 { :no_longer_needed } else { :missed }
   for step in 425..=520 {
-    keep_calm(edit night, step)
-    expect night.heard(:fan) == level
+    wait_in_calm(edit night, step)
+    expect last_heard(night, :fan) == level
   }
 }
 
@@ -103,10 +102,10 @@ test "a fan that's about to stop has to be kept going before it can fade" {
 test "a fan that has faded is an ordinary hum when it's turned on again" {
   var night = at_the_fan(408)
   night.make(:let_fade)
-  keep_calm(edit night, 504)
+  wait_in_calm(edit night, 504)
   night.make(:louder)
-  keep_calm(edit night, 540)
-  expect night.heard(:fan) == 10 and condition_of(night, :fan) == :covering
+  wait_in_calm(edit night, 540)
+  expect last_heard(night, :fan) == 10 and condition_of(night, :fan) == :covering
 }
 
 // It's 3:15 am, and the ghost is at the clock. The fan is at four notches, and the furnace has been
@@ -123,13 +122,8 @@ fn with_two_hums_left_on(order: [Source], furnace: Int) -> Night {
   }
 
   night.make(:go_to(:clock))
-  keep_calm(edit night, 408)
+  wait_in_calm(edit night, 408)
   night
-}
-
-fn Night.go_to(edit self, source: Source) {
-  @make(:go_to(source))
-  while @walker.is_walking() { keep_calm(edit self, @step() + 1) }
 }
 
 test "N goes to whatever has a red flag, and then to each hum that's no longer needed" {
@@ -138,15 +132,15 @@ test "N goes to whatever has a red flag, and then to each hum that's no longer n
   expect condition_of(night, :tap) == :out_of_time and next_errand(night) == :tap
 
   // It doesn't call the ghost away from a thing that still has its flag.
-  night.go_to(:tap)
+  walk_in_calm(edit night, :tap)
   expect next_errand(night) is none
   for _ in 0..3 { thing_in(edit night, :tap).nudge() }
   expect next_errand(night) == :furnace
 
-  night.go_to(:furnace)
+  walk_in_calm(edit night, :furnace)
   night.make(:let_fade)
   expect next_errand(night) == :fan
-  night.go_to(:fan)
+  walk_in_calm(edit night, :fan)
   night.make(:let_fade)
   night.make(:go_to(:clock))
   expect [Source.fan, :furnace].all(hum => condition_of(night, hum) == :fading)

@@ -1,23 +1,22 @@
 import ../plain_sleeper { Peak, sleep_through }
 import ./good_ghost { follow_advice }
 import ./report { music_percent, tally }
+import ./staging { last_heard }
 import ./tune { notes_for }
 import ./unrest { Cause, Change }
 
 expect [0, 95, 96, 200, 672].map(step => time_at(step))
   == ["11:00 pm", "11:59 pm", "12:00 am", "1:05 am", "6:00 am"]
 
-// Lets a test set a thing up, as the weather or a ghost who's everywhere at once might.
-pub fn thing_in(night: Night, source: Source) -> edit Thing { night.house.thing(source) }
+// No other tests may write to a Night's fields, so staging.tests builds its helpers on these two.
+pub fn house_of(night: Night) -> edit House { night.house }
 
-// Goes on to this step with nothing new going wrong, by having the house play its first bar over
-// and over.
-pub fn keep_calm(edit night: Night, last_step: Size) {
-  for step in night.sleeper.diary.size..=last_step {
-    night.elapsed_ms = step * step_ms
-    night.walker.walk(0.3)
-    night.sleeper.hear(night.outdoors.mixed_with(night.house.play(step % steps_per_bar), step))
-  }
+// The house plays its first bar over and over, in which the weather does nothing.
+pub fn play_calm_step(edit night: Night) {
+  step = night.sleeper.diary.size
+  night.elapsed_ms = step * step_ms
+  night.walker.walk(0.3)
+  night.sleeper.hear(night.outdoors.mixed_with(night.house.play(step % steps_per_bar), step))
 }
 
 // The player has reached this thing 2.4 seconds in, on the pulse when the radiator starts.
@@ -163,21 +162,17 @@ test "a nudge off the pulse makes a noise" {
   night.make(:nudge)
   night.advance(300)
   untouched.advance(300)
-  expect night.last_heard(:radiator) == untouched.last_heard(:radiator) + 30
-}
-
-fn Night.last_heard(self, source: Source) -> Int {
-  @sleeper.diary[@sleeper.diary.size - 1].beat.heard.level(source)
+  expect last_heard(night, :radiator) == last_heard(untouched, :radiator) + 30
 }
 
 test "the floor squeaks only for someone in a hurry" {
   var night = Night(each(Weather.all), 1)
   night.make(:go_to(:chime))
   night.advance(300)
-  expect night.last_heard(:floor) == 0
+  expect last_heard(night, :floor) == 0
   night.make(:hurry)
   night.advance(300)
-  expect night.last_heard(:floor) == 30
+  expect last_heard(night, :floor) == 30
 }
 
 test "stopping the clock is even worse than dropping the pan" {
