@@ -1,6 +1,8 @@
 import test_tabs { becomes_true, css, open_tab, wait }
 import ./plain_sleeper { sleep_through }
-import ./playing { QuietSpeaker, begin_night, meter, neglect, played, tend, text_of }
+import ./playing {
+  QuietSpeaker, begin_night, meter, neglect, played, stop_the_clock, tend, text_of,
+}
 
 with test_tabs, Speaker = QuietSpeaker {}
 
@@ -58,9 +60,7 @@ test "a double click that begins in time is no bump, even if the lights part bef
 
 test "stopping the clock wakes her, and the page says why" {
   tab = begin_night()
-  tab.click("Clock")
-  wait(300ms)
-  tab.click("Stop")
+  stop_the_clock(tab)
 
   // Two ticks of 60 go missing, at 225 each, and 18 wears off between them.
   wait(900ms)
@@ -76,9 +76,7 @@ test "stopping the clock wakes her, and the page says why" {
 
 test "each awakening is counted, and announced with its own cause" {
   tab = begin_night()
-  tab.click("Clock")
-  wait(300ms)
-  tab.click("Stop")
+  stop_the_clock(tab)
   tab.set_frame_rate(5)
   var announced = List<Text>()
   for count in 1..=3 {

@@ -1,6 +1,6 @@
 import random
 import test_tabs { css, open_tab, wait }
-import ./playing { QuietSpeaker, begin_night, meter, neglect, played }
+import ./playing { QuietSpeaker, begin_night, meter, neglect, played, stop_the_clock }
 import ./rules/tune { Note }
 
 with test_tabs, Speaker = QuietSpeaker {}
@@ -39,9 +39,7 @@ test "she hears a muted night all the same" {
   mutes = each(false, true)
   tab = begin_night()
   if mutes { tab.click("Mute") }
-  tab.click("Clock")
-  wait(300ms)
-  tab.click("Stop")
+  stop_the_clock(tab)
   wait(900ms)
   expect meter(tab, "How near she is to waking") == 43
   expect played().size == if mutes { 1 } else { 5 }

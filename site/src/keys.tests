@@ -1,7 +1,7 @@
 import random
 import test_tabs { BrowserTab, css, role, wait }
 import ./audio/speaker { Speaker }
-import ./playing { QuietSpeaker, begin_night, meter, neglect, played, text_of }
+import ./playing { QuietSpeaker, begin_night, meter, neglect, played, stop_the_clock, text_of }
 
 with test_tabs, Speaker = QuietSpeaker {}
 
@@ -44,9 +44,7 @@ test "a key that's held down counts once" {
 
 test "during the night, Tab reaches a mark on the graph and shows its time and cause" {
   tab = begin_night()
-  tab.click("Clock")
-  wait(300ms)
-  tab.click("Stop")
+  stop_the_clock(tab)
   wait(3600ms)
   tab.press_in("Cellar door", "tab")
   wait(1s)

@@ -3,6 +3,7 @@ import test_tabs { BrowserTab, css, open_blank_tab, open_tab, wait }
 import ./audio/speaker { Speaker }
 import ./rules/house { Weather }
 import ./rules/outdoors { Windows }
+import ./rules/sounds { Source }
 import ./rules/tune { Note }
 import ./views/evening { title }
 
@@ -16,6 +17,11 @@ pub QuietSpeaker is Speaker {
 
 // The notes of each step that has been played.
 pub fn played() -> List<List<Note>> { Speaker.play.calls.map(call => call.args.notes) }
+
+// How loud this source was in each step that has been played.
+pub fn loudness_of(source: Source) -> List<Int> {
+  played().map(notes => Int(notes.first_where(note => note.source == source)?.loudness else 0))
+}
 
 // Returns a tab that's a tenth of a second into a night. From there, a wait of whole steps keeps
 // clear of their edges, and a wait of whole pulses is in time for a nudge.
@@ -36,6 +42,13 @@ pub fn begin_night_in(
   tab
 }
 
+// A page's random numbers are the same on every run. They bring the owl first in a test's second
+// tab.
+pub fn begin_with_the_owl_first() -> BrowserTab {
+  open_tab("/").close()
+  begin_night(:still, :open)
+}
+
 pub fn open_phone(width: Int, height: Int) -> BrowserTab {
   tab = open_blank_tab()
   tab.add_touch_screen()
@@ -49,6 +62,28 @@ pub fn text_of(tab: BrowserTab, selector: Str) -> Text { tab.texts(css(selector)
 pub fn meter(tab: BrowserTab, label: Str) -> Int {
   tab.attribute(css("[role=meter][aria-label='{label}']"), "aria-valuenow")?.to_int()
     else panic("there's no such meter")
+}
+
+// The steps at a rectangle's two edges, on a chart that has one unit for each step.
+pub data Edges { left: Int, right: Int }
+
+// The selector has to match a row of rectangles, with no others before them in their parent.
+pub fn rectangles(tab: BrowserTab, selector: Str) -> List<Edges> {
+  List.filled_by(tab.count(css(selector)), index => {
+    rectangle = css("{selector}:nth-of-type({index + 1})")
+    left = tab.attribute(rectangle, "x")?.to_int() else panic("a rectangle has no place")
+    width = tab.attribute(rectangle, "width")?.to_int() else panic("a rectangle has no width")
+    Edges { left, right: left + width }
+  })
+}
+
+pub fn steps(first: Int, count: Size) -> List<Int> { List.filled_by(count, index => first + index) }
+
+// The ghost starts one step's walk from the clock.
+pub fn stop_the_clock(tab: BrowserTab) {
+  tab.click("Clock")
+  wait(300ms)
+  tab.click("Stop")
 }
 
 // Leaves the house to itself until the report shows.

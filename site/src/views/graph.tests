@@ -1,7 +1,10 @@
 import random
 import test_tabs { BrowserTab, css, wait }
 import ../audio/speaker { Speaker }
-import ../playing { QuietSpeaker, begin_night, meter, neglect, played, tend, text_of }
+import ../playing {
+  QuietSpeaker, begin_night, meter, neglect, played, rectangles, steps, stop_the_clock, tend,
+  text_of,
+}
 import ../rules/house { Weather }
 
 with test_tabs, Speaker = QuietSpeaker {}
@@ -25,25 +28,13 @@ fn steps_at_awake(tab: BrowserTab) -> List<Int> {
 
 // Every step that a red band covers, edges included.
 fn steps_in_bands(tab: BrowserTab) -> List<Int> {
-  var covered = List<Int>()
-  for number in 1..=tab.count(css(".lying-awake")) {
-    band = css(".lying-awake:nth-of-type({number})")
-    first = tab.attribute(band, "x")?.to_int() else panic("a band has no place")
-    width = tab.attribute(band, "width")?.to_int() else panic("a band has no width")
-    covered.extend(steps(first, width + 1))
-  }
-
-  covered
+  rectangles(tab, ".lying-awake").flat_map(band => steps(band.left, band.right - band.left + 1))
 }
-
-fn steps(first: Int, count: Size) -> List<Int> { List.filled_by(count, index => first + index) }
 
 test "the graph climbs with each missing tick, and marks the near awakening until it wakes her" {
   set_time_limit(120s)
   tab = begin_night()
-  tab.click("Clock")
-  wait(300ms)
-  tab.click("Stop")
+  stop_the_clock(tab)
   expect tab.count(css(".mark")) == 0
 
   // Her unrest goes 0, 0, 225, 216, 432, 419, 631, 614.
@@ -60,9 +51,7 @@ test "the graph climbs with each missing tick, and marks the near awakening unti
 
 test "the line stays at awake while she lies awake, and comes down when she falls asleep" {
   tab = begin_night()
-  tab.click("Clock")
-  wait(300ms)
-  tab.click("Stop")
+  stop_the_clock(tab)
 
   // She wakes at step 13, and it's now step 44.
   wait(12_900ms)
@@ -117,9 +106,7 @@ test "on a phone, a stretch awake fills the graph's height, and begins under its
   set_time_limit(120s)
   tab = begin_night()
   tab.resize(360, 700)
-  tab.click("Clock")
-  wait(300ms)
-  tab.click("Stop")
+  stop_the_clock(tab)
   wait(13_200ms)
 
   band = tab.bounding_box(css(".lying-awake"))
@@ -133,9 +120,7 @@ test "on a phone, a stretch awake fills the graph's height, and begins under its
 test "the meter, the marks and the line for almost awake are drawn as high as their numbers" {
   set_time_limit(120s)
   tab = begin_night()
-  tab.click("Clock")
-  wait(300ms)
-  tab.click("Stop")
+  stop_the_clock(tab)
 
   // She peaked at 63% on step 6, and is now at 61%.
   wait(1800ms)

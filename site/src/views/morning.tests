@@ -2,7 +2,9 @@ import random
 import test_tabs { BrowserTab, css, wait }
 import ../audio/speaker { Speaker }
 import ../plain_sleeper { Outcome, sleep_through }
-import ../playing { QuietSpeaker, begin_night, neglect, played, tend, text_of }
+import ../playing {
+  QuietSpeaker, begin_night, neglect, played, rectangles, steps, stop_the_clock, tend, text_of,
+}
 import ../rules/good_ghost { follow_advice }
 import ../rules/house { Weather }
 import ../rules/memory { Memory }
@@ -25,9 +27,9 @@ fn check_report(tab: BrowserTab, outcome: Outcome) {
   expect tab.count(css(".lying-awake")) == outcome.causes.size
   expect tab.texts(css(".stirs .stir-number")) == tab.texts(css(".mark"))
 
-  steps = List.filled_by(outcome.voices.size, step => step)
+  all_steps = steps(0, outcome.voices.size)
   for source in Source.all {
-    expect steps_in_lane(tab, source) == steps.filter(step => outcome.voices[step].has(source))
+    expect steps_in_lane(tab, source) == all_steps.filter(step => outcome.voices[step].has(source))
   }
 
   check_peaks(tab, outcome)
@@ -67,23 +69,13 @@ fn check_verdict(tab: BrowserTab, outcome: Outcome) {
 }
 
 fn steps_in_lane(tab: BrowserTab, source: Source) -> List<Int> {
-  passages = ".lane .{source.name} rect"
-  var filled = List<Int>()
-  for number in 1..=tab.count(css(passages)) {
-    passage = css("{passages}:nth-of-type({number})")
-    first = tab.attribute(passage, "x")?.to_int() else panic("a passage has no place")
-    width = tab.attribute(passage, "width")?.to_int() else panic("a passage has no width")
-    for step in first..first + width { filled.push(step) }
-  }
-
-  filled
+  passages = rectangles(tab, ".lane .{source.name} rect")
+  passages.flat_map(passage => steps(passage.left, passage.right - passage.left))
 }
 
 test "the report on a clumsy night follows from the notes that were played" {
   tab = begin_night()
-  tab.click("Clock")
-  wait(300ms)
-  tab.click("Stop")
+  stop_the_clock(tab)
   tab.click("Fan")
   tab.click("Hurry, and let the floor squeak")
   for _ in 0..3 {
@@ -188,14 +180,14 @@ test "the headline counts her awakenings" {
 
 // Each lull is a number of silent steps, and a crash comes between one and the next.
 test "the headline agrees with her face and her awakenings" (lulls: List<Lull>) {
-  var steps = List<Mix>()
+  var mixes = List<Mix>()
   for index, lull in lulls {
-    if index > 0 { steps.push(Mix.of([(:pan, 100), (:door, 100)])) }
-    steps.grow_by(lull, Mix.silence())
+    if index > 0 { mixes.push(Mix.of([(:pan, 100), (:door, 100)])) }
+    mixes.grow_by(lull, Mix.silence())
   }
 
   var ida = Sleeper(Memory.of([Mix.silence(); steps_per_bar]))
-  for heard in steps {
+  for heard in mixes {
     if not ida.has_given_up() { ida.hear(heard) }
   }
 
@@ -257,16 +249,9 @@ test "leaving the report stops the replay, and the next night starts afresh" {
 
 // Each shaded stretch of the graph, as its name and the steps at its two edges.
 fn shading(tab: BrowserTab) -> List<Text> {
-  var stretches = List<Text>()
-  for index, name in tab.texts(css(".visit-name")) {
-    band = css(".graph .visit:nth-of-type({index + 1})")
-    first = tab.attribute(band, "x")?.to_int() else panic("a visit has no place")
-    width = tab.attribute(band, "width")?.to_int() else panic("a visit has no width")
-    stretches.push("{name} {first} to {first + width}")
-  }
-
-  expect tab.count(css(".graph .visit")) == stretches.size
-  stretches
+  (names, bands) = (tab.texts(css(".visit-name")), rectangles(tab, ".graph .visit"))
+  expect bands.size == names.size
+  List.filled_by(names.size, index => "{names[index]} {bands[index].left} to {bands[index].right}")
 }
 
 // A page's random numbers are the same on every run. They bring the train, the owl and then the

@@ -1,23 +1,16 @@
-import test_tabs { BrowserTab, css, open_tab, wait }
+import test_tabs { BrowserTab, css, wait }
 import ../audio/speaker { Speaker }
-import ../playing { QuietSpeaker, begin_night, played, tend, text_of }
+import ../playing {
+  QuietSpeaker, begin_night, begin_with_the_owl_first, played, steps, tend, text_of,
+}
 
 with test_tabs, Speaker = QuietSpeaker {}
-
-// A page's random numbers are the same on every run. They bring the owl first in a test's second
-// tab.
-pub fn begin_with_the_owl_first() -> BrowserTab {
-  open_tab("/").close()
-  begin_night(:still, :open)
-}
 
 fn notice(tab: BrowserTab) -> Text { text_of(tab, ".notice[role=status]") }
 
 fn steps_with_hoots() -> List<Int> {
   night = played()
-  List
-    .filled_by(night.size, step => step)
-    .filter(step => night[step].any(note => note.source == :owl))
+  steps(0, night.size).filter(step => night[step].any(note => note.source == :owl))
 }
 
 test "the owl is announced at 11:50, hoots from 12:30 and has gone by 1:10" {

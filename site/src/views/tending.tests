@@ -1,15 +1,10 @@
 import test_tabs { BrowserTab, css, wait }
 import ../audio/speaker { Speaker }
-import ../playing { QuietSpeaker, begin_night, meter, played, tend, text_of }
-import ../rules/sounds { Source }
-import ./notice { begin_with_the_owl_first }
+import ../playing {
+  QuietSpeaker, begin_night, begin_with_the_owl_first, loudness_of, meter, played, tend, text_of,
+}
 
 with test_tabs, Speaker = QuietSpeaker {}
-
-// How loud this source was in each step that has been played.
-fn loudness_of(source: Source) -> List<Int> {
-  played().map(notes => Int(notes.first_where(note => note.source == source)?.loudness else 0))
-}
 
 // The dial's reading, and how much of each notch is filled.
 fn dial(tab: BrowserTab) -> (Int, List<Text>) {
