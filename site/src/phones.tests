@@ -1,7 +1,7 @@
 // How the page fits a phone's screen.
 import test_tabs { BoundingBox, BrowserTab, css, open_tab, wait }
 import ./audio/speaker { Speaker }
-import ./playing { QuietSpeaker, begin_night_in, neglect, open_phone, tend, text_of }
+import ./playing { QuietSpeaker, begin_night, begin_night_in, neglect, open_phone, tend, text_of }
 
 with test_tabs, Speaker = QuietSpeaker {}
 
@@ -12,6 +12,33 @@ fn out_of_view(tab: BrowserTab, selector: Str, width: Int, height: Int) -> List<
       or box.x + box.width > F64(width)
       or box.y + box.height > F64(height)
   )
+}
+
+test "on a phone, the night opens with the house and its controls in view" {
+  set_time_limit(120s)
+  tab = open_tab("/")
+  tab.resize(360, 700)
+  tab.click("Put out the light")
+  wait(1s)
+  expect tab.bounding_box(css("h1")).y >= 0.0
+  controls = tab.bounding_box(css(".tending"))
+  expect controls.y + controls.height <= 700.0
+  expect not tab.overflows_horizontally(css("html"))
+}
+
+test "on a phone, the controls are in view, and the longest notice doesn't push them down" {
+  set_time_limit(120s)
+  tab = begin_night(:still, :open)
+  tab.resize(360, 700)
+  (controls, strip) = (tab.bounding_box(css(".tending")), tab.bounding_box(css(".notice")))
+  expect controls.y + controls.height <= 700.0
+
+  tab.set_frame_rate(4)
+  wait(43_500ms)
+  expect text_of(tab, ".notice[role=status]")
+    == "Train came at 12:30 am. Cover it with the furnace."
+  expect tab.bounding_box(css(".notice")) == strip
+  expect not tab.overflows_horizontally(css("html"))
 }
 
 test "on its side, a phone shows the house and its controls together, and it can be turned upright" {

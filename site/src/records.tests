@@ -52,7 +52,7 @@ fn follow_advice_on(tab: BrowserTab, take night: Night) {
   wait(3s)
 }
 
-test "stars with the windows open are kept apart, and those from before count as shut" {
+test "stars with the windows open are kept apart, and a weather's name alone means shut" {
   set_time_limit(120s)
   tab = open_tab("/")
   tab.store(:local, "records", `{"stars":{"frost":2}}`)

@@ -176,7 +176,7 @@ test "a fan that covers the dog drowns the radiator, until that's made louder th
   expect not players(night.sleeper.diary).has(:dog)
 }
 
-test "with the windows shut, a drowned rhythm's advice is as it was" {
+test "with the windows shut, a drowned rhythm's advice says only that a hum covers it" {
   var night = Night(:still, 1)
   thing_in(edit night, :clock).turn_to(30)
   thing_in(edit night, :radio).turn_to(30)

@@ -100,17 +100,3 @@ test "the keys still work after a visitor that had the focus has gone" {
   tab.press("p")
   expect tab.is_visible("Carry on")
 }
-
-test "on a phone, the controls are in view, and the longest notice doesn't push them down" {
-  set_time_limit(120s)
-  tab = begin_night(:still, :open)
-  tab.resize(360, 700)
-  (controls, strip) = (tab.bounding_box(css(".tending")), tab.bounding_box(css(".notice")))
-  expect controls.y + controls.height <= 700.0
-
-  tab.set_frame_rate(4)
-  wait(43_500ms)
-  expect notice(tab) == "Train came at 12:30 am. Cover it with the furnace."
-  expect tab.bounding_box(css(".notice")) == strip
-  expect not tab.overflows_horizontally(css("html"))
-}

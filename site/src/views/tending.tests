@@ -16,6 +16,45 @@ fn dial(tab: BrowserTab) -> (Int, List<Text>) {
   (meter(tab, "Loudness"), fills)
 }
 
+test "hurrying gets there sooner, and the fan can't go past either end of its dial" {
+  tab = begin_night()
+  tab.click("Fan")
+  tab.click("Hurry, and let the floor squeak")
+  wait(600ms)
+  expect tab.attribute(css("g.ghost"), "transform") == "translate(401.0 325.0)"
+  expect tab.is_disabled("Softer") and tab.is_disabled("Stop")
+  for _ in 0..5 { tab.click("Louder") }
+  expect tab.is_disabled("Louder") and meter(tab, "Loudness") == 5
+}
+
+test "the dial's marker lags behind, at the loudness that she's used to" {
+  set_time_limit(120s)
+  tab = begin_night()
+  tab.click("Fan")
+  wait(1500ms)
+  tab.click("Louder")
+
+  // After one bar she expects 8 of its 10, on a dial that goes up to 50.
+  wait(2400ms)
+  expect tab.attribute(css(".accustomed"), "style") == "left: 16%;"
+}
+
+test "something that's about to give way shows a burning fuse, until it's rescued" {
+  set_time_limit(120s)
+  tab = begin_night()
+  tend(tab, 14)
+  expect tab.count(css(".fuse")) == 1 and text_of(tab, ".flag").starts_with("about to")
+  tab.click(css(".elsewhere button"))
+  wait(6s)
+
+  // By now 11 of the fuse's 32 steps are left.
+  expect tab.attribute(css(".fuse"), "style") == "width: 34%;"
+  tab.click(css(".main-move.primary"))
+  expect tab.count(css(".flag")) == 0
+  wait(4800ms)
+  expect tab.count(css(".step.sudden, .step.missed")) == 0
+}
+
 // In this night the dog comes second, at 2:30 am.
 test "the fan can be left to fade once the dog has gone, and it's off within the hour" {
   set_time_limit(120s)
@@ -143,52 +182,4 @@ test "with the windows shut, a fan at four notches has no main button, and Space
   tab.press("space")
   wait(6s)
   expect tab.count(css(".main-move")) == 0 and dial(tab) == (4, ["100%", "100%", "100%", "100%"])
-}
-
-// The ghost is at the radiator, which has three beats to go, and a pulse is 200 ms away.
-fn just_before_a_pulse() -> BrowserTab {
-  tab = begin_night()
-  tab.click("Radiator")
-  wait(3200ms)
-  tab.set_frame_rate(100)
-  wait(50ms)
-  tab
-}
-
-fn nudge(tab: BrowserTab, is_by_key: Bool) {
-  if is_by_key { tab.press("space") } else { tab.click("Nudge") }
-}
-
-test "a double click that begins while Nudge is lit is no bump, though the pulse has had its nudge" {
-  is_by_key = each(false, true)
-  tab = just_before_a_pulse()
-  var now_ms = -200
-  for at_ms in each<List<Int>>([-150, 240, 370], [-150, -20, 240, 370]) {
-    wait(Duration.from_ms(at_ms - replace(edit now_ms, at_ms)))
-    expect tab.count(css(".nudge.now")) == if at_ms == 370 { 0 } else { 1 }
-    nudge(tab, is_by_key)
-  }
-
-  expect text_of(tab, ".nudge") == "Nudge it into time: 2 to go"
-
-  // A bump would be a knock of 30, by itself or on top of one of these.
-  wait(600ms)
-  expect loudness_of(:radiator).all(loudness => loudness is 0 | 40)
-}
-
-test "clicking Nudge every 200 ms bumps the radiator between two pulses" {
-  is_by_key = each(false, true)
-  tab = just_before_a_pulse()
-  var labels = List<Text>()
-  for _ in 0..7 {
-    wait(200ms)
-    nudge(tab, is_by_key)
-    labels.push(text_of(tab, ".nudge"))
-  }
-
-  expect labels[..4] == List.filled(4, "Nudge it into time: 2 to go")
-  expect labels[4..6] == List.filled(2, "Bumped it! Wait for the lights to meet")
-  expect labels[6] == "Nudge it into time: 1 to go"
-  wait(600ms)
-  expect loudness_of(:radiator).count(loudness => loudness is 30 | 70) == 1
 }

@@ -1,5 +1,5 @@
-// These digests were taken before the windows could be opened. A change to one means that a night
-// with the windows shut no longer sounds or scores as it did.
+// Pins 84 whole nights by their digests, so that no change to how the game sounds or scores can go
+// unnoticed. A digest should change only when a rule is meant to. No hum is left to fade in them.
 import codec
 import random
 import sha256 { Sha256 }
@@ -11,7 +11,7 @@ import ./report { music_percent, stars }
 import ./tune { notes_for }
 
 // Covers every note, her unrest and the music at each step, and then the marks and the stars.
-pub fn digest(nights: [Night]) -> Text {
+fn digest(nights: [Night]) -> Text {
   var hash = Sha256()
   for night in nights {
     for step, entry in night.sleeper.diary {
@@ -30,7 +30,7 @@ pub fn digest(nights: [Night]) -> Text {
 }
 
 // Goes from thing to thing, and makes any moves there, which turns the hums on too.
-pub fn fumble(take night: Night, seed: Int) -> Night {
+fn fumble(take night: Night, seed: Int) -> Night {
   moves: List<Move> = [:hurry, :softer, :louder, :louder, :stop, :nudge, :rescue]
   var rng = random.new(seed)
   while night.ending() is none {
@@ -45,7 +45,7 @@ pub fn fumble(take night: Night, seed: Int) -> Night {
   night
 }
 
-test "with the windows shut, a night sounds and scores as it always has" {
+test "54 nights with the windows shut match their pinned sounds and scores" {
   set_time_limit(120s)
   (weather, tended, fumbled) = each(
     (Weather.still, "b66332cc59f3f1b7", "2d42252efe0a02ff"),
@@ -54,4 +54,21 @@ test "with the windows shut, a night sounds and scores as it always has" {
   )
   expect digest(List.filled_by(6, seed => follow_advice(weather, seed, 400 + 500 * seed))) == tended
   expect digest(List.filled_by(12, seed => fumble(Night(weather, seed), seed))) == fumbled
+}
+
+// The fumbling begins as the first visitor leaves, so that it finds a hum that's no longer needed.
+fn fumble_after_a_visit(weather: Weather, seed: Int) -> Night {
+  fumble(follow_advice(weather, seed, 400, :open, until: 208), seed)
+}
+
+test "30 nights with the windows open match their pinned sounds and scores" {
+  set_time_limit(120s)
+  (weather, tended, fumbled) = each(
+    (Weather.still, "46cf78ecb9cfae7d", "fe90ebad0a2656b6"),
+    (Weather.frost, "59673f59dde9a98e", "ea463cf32e05a5ac"),
+    (Weather.gale, "2e997d07c8d16521", "df033aea99ae7107"),
+  )
+  expect digest(List.filled_by(4, seed => follow_advice(weather, seed, 400 + 500 * seed, :open)))
+    == tended
+  expect digest(List.filled_by(6, seed => fumble_after_a_visit(weather, seed))) == fumbled
 }
