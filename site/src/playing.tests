@@ -42,10 +42,14 @@ pub fn begin_night_in(
   tab
 }
 
-// A page's random numbers are the same on every run. They bring the owl first in a test's second
-// tab.
+// A page's random numbers are the same on every run, but differ from one of a test's tabs to the
+// next. So this is how a test gets another night.
+pub fn skip_tabs(count: Size) {
+  for _ in 0..count { open_tab("/").close() }
+}
+
 pub fn begin_with_the_owl_first() -> BrowserTab {
-  open_tab("/").close()
+  skip_tabs(1)
   begin_night(:still, :open)
 }
 

@@ -1,7 +1,8 @@
 import test_tabs { BrowserTab, css, wait }
 import ../audio/speaker { Speaker }
 import ../playing {
-  QuietSpeaker, begin_night, begin_with_the_owl_first, loudness_of, meter, played, tend, text_of,
+  QuietSpeaker, begin_night, begin_with_the_owl_first, loudness_of, meter, played, skip_tabs,
+  stop_the_clock, tend, text_of,
 }
 
 with test_tabs, Speaker = QuietSpeaker {}
@@ -14,6 +15,113 @@ fn dial(tab: BrowserTab) -> (Int, List<Text>) {
   })
 
   (meter(tab, "Loudness"), fills)
+}
+
+test "a thing that's quiet has no dial and nothing to do, but a hum that's off has a dial" {
+  tab = begin_night()
+  tab.press("right")
+  expect text_of(tab, ".tending h2, .condition, .advice")
+    == "Pan | quiet | There’s nothing to do here for now."
+  expect tab.count(css(".dial")) == 0
+
+  tab.click("Tap")
+  expect text_of(tab, ".tending h2, .condition, .advice")
+    == "Tap | quiet | There’s nothing to do here for now."
+  expect tab.count(css(".dial")) == 0
+
+  tab.click("Radio")
+  expect text_of(tab, ".tending h2, .condition, .advice")
+    == "Radio | off | Its hiss covers high sounds only. Raise it slowly."
+  expect tab.count(css(".dial")) == 1
+}
+
+test "a rhythm at one notch is too faint, and joins the music at two" {
+  tab = begin_night()
+  tab.click("Radiator")
+  wait(2400ms)
+  expect text_of(tab, ".time") == "11:05 pm"
+  for _ in 0..3 { tab.click("Softer") }
+  for _ in 0..3 {
+    tab.click("Nudge")
+    wait(1200ms)
+  }
+
+  wait(8400ms)
+  expect meter(tab, "Loudness") == 1
+  expect text_of(tab, ".time, .condition, .advice")
+    == "11:30 pm | too faint | It’s too soft to join the music. Make it a notch louder."
+
+  tab.click("Louder")
+  wait(7200ms)
+  expect text_of(tab, ".time, .condition, .advice")
+    == "11:45 pm | in the music | She knows it by heart, and it’s helping her sleep."
+}
+
+test "a clock that's stopped is missed, and is simply off once she has forgotten it" {
+  tab = begin_night()
+  stop_the_clock(tab)
+  expect text_of(tab, ".condition, .advice")
+    == "missed | She’s still listening for its tick. Bring it back, or ride it out."
+
+  wait(300ms)
+  expect text_of(tab, ".gauge h2, .reason") == "Ida is sound asleep | There’s no music to lull her."
+
+  wait(13_800ms)
+  expect text_of(tab, ".time, .condition, .advice")
+    == "11:30 pm | off | Turn it up a notch at a time to bring it back into the music."
+}
+
+// In each of these nights, the weather picks on that thing at 11:35 pm.
+test "something that's about to give way is named, and has a button to catch it but no dial" {
+  (night, name, flag, noise) = each(
+    (0, "Pan", "about to fall", "crash"),
+    (1, "Cellar door", "about to slam", "slam"),
+    (2, "Vase", "about to fall", "smash"),
+  )
+  skip_tabs(night)
+  tab = begin_night()
+  wait(16_800ms)
+  expect text_of(tab, "[aria-label='{name}'] .flag") == flag
+  tab.click("Go to the {name.lower_ascii()}: it’s {flag}")
+  wait(4800ms)
+  expect text_of(tab, ".condition, .advice, .main-move")
+    == "{flag} | Catch it, or the whole house will hear the {noise}. | Catch it"
+  expect tab.is_enabled("Catch it") and tab.count(css(".dial")) == 0
+}
+
+test "a hurry can be slowed to a tiptoe, and the floor squeaks only while it lasts" {
+  tab = begin_night()
+  tab.click("Furnace")
+  tab.click("Hurry, and let the floor squeak")
+  wait(300ms)
+  tab.click("Slow to a tiptoe")
+  expect text_of(tab, ".main-move") == "Hurry, and let the floor squeak"
+
+  wait(1800ms)
+  expect loudness_of(:floor) == [0, 30, 0, 0, 0, 0, 0, 0]
+  expect tab.count(css(".main-move")) == 0 and tab.is_enabled("Louder")
+}
+
+test "during a walk the main button hurries, but Space does nothing" {
+  tab = begin_night()
+  wait(2400ms)
+  tab.click("Radiator")
+  tab.press("space")
+  expect text_of(tab, ".main-move") == "Hurry, and let the floor squeak"
+
+  wait(2400ms)
+  expect text_of(tab, ".main-move") == "Nudge it into time: 3 to go"
+  expect loudness_of(:floor).all(loudness => loudness == 0)
+}
+
+// Left alone, she gives up at step 144, and the report comes two seconds later.
+test "when the night ends, the main button stays where it was, and is disabled" {
+  tab = begin_night()
+  tab.set_frame_rate(5)
+  wait(42s)
+  tab.click("Shutter")
+  wait(2s)
+  expect tab.count(css(".eyes .open")) == 3 and tab.is_disabled("Hurry, and let the floor squeak")
 }
 
 test "hurrying gets there sooner, and the fan can't go past either end of its dial" {
