@@ -63,7 +63,7 @@ test "on its side, a phone shows the house and its controls together, and it can
 }
 
 const sideways_screens: List<(Int, Int)> = [
-  (640, 340), (667, 331), (667, 375), (740, 360), (844, 340), (844, 390), (956, 440),
+  (568, 320), (640, 340), (667, 331), (667, 375), (740, 360), (844, 340), (844, 390), (956, 440),
 ]
 
 // The lower screens are what's left below a browser's own bars.
@@ -87,6 +87,24 @@ test "on its side, any phone has all that's needed to play in view, whatever the
 
     tend(tab, 1)
   }
+}
+
+test "on its side, the smallest phone keeps the game in view through a visit, and drops the title" {
+  set_time_limit(240s)
+  tab = begin_night_in(open_phone(568, 320), :frost, :open)
+  needed = ".stage, .notice, .track, .dial, .main-move, .elsewhere, #top-bar > *"
+  var has_had_a_visit = false
+  for _ in 0..60 {
+    expect out_of_view(tab, needed, 568, 320) == []
+    expect tab.is_visible(css(".time")) and tab.is_visible(css(".eyes"))
+    expect tab.is_visible("Pause") and tab.is_visible("Mute") and not tab.is_visible(css("h1"))
+    if text_of(tab, ".notice").contains("came at") { has_had_a_visit = true }
+    tend(tab, 1)
+  }
+
+  expect has_had_a_visit and text_of(tab, ".notice") == "Nobody is outside."
+  tab.resize(844, 390)
+  expect tab.is_visible(css("h1"))
 }
 
 test "on the narrowest phones, the clock's notches can be seen, and every button is on the screen" {

@@ -283,6 +283,20 @@ test "a night that's covered as advised shades each visit as it goes, and no cal
   expect played()[night.size..] == night[336..344] and text_of(tab, ".score li.owl") == "Owl"
 }
 
+// The hums are left on, and so drown most of the music.
+test "a night with no near awakening says so, and a screen reader hears which star wasn't earned" {
+  set_time_limit(120s)
+  tab = begin_night(:still, :open)
+  tend(tab, 172, leaves_hums_on: true)
+
+  check_report(tab, sleep_through(played()))
+  expect text_of(tab, "dd") == "0 | 0 | 43%"
+  expect tab.is_visible("Nothing came close to waking her.") and tab.count(css(".mark")) == 0
+  expect tab.texts(css(".stars li"))
+    == ["Reach the morning", "Never wake her", "Make a whole night 75% music (not earned)"]
+  expect text_of(tab, ".stars .sr-only") == "(not earned)"
+}
+
 test "a night that ends during the first warning has no visit in its report" {
   tab = begin_night(:still, :open)
   tab.click("Clock")

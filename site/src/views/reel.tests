@@ -131,3 +131,31 @@ test "the mouse chooses as it's pressed and dragged, and the keys go on from the
   tab.press("left")
   expect tab.value("Listen from") == "26"
 }
+
+test "Home and End play from either end of the night, and a right click chooses nothing" {
+  set_time_limit(120s)
+  tab = begin_night()
+  neglect(tab)
+  night = played()
+  controls = ".recording button, .playhead-time"
+
+  tab.press_in("Listen from", "home")
+  expect text_of(tab, controls) == "Stop listening | 11:00 pm"
+  wait(600ms)
+  expect played()[night.size..] == night[..2]
+
+  tab.press("end")
+  wait(600ms)
+  expect played()[night.size + 2..] == night[night.size - 1..]
+  expect tab.value("Listen from") == "{night.size - 1}" and tab.is_visible("Listen to the night")
+
+  tab.click("Listen to the night")
+  expect text_of(tab, controls) == "Stop listening | 11:00 pm"
+  wait(600ms)
+  tab.click("Stop listening")
+  tab.point_at(css(".reel"), x_of(tab, 48), 90.0)
+  tab.right_click(css(".reel"))
+  wait(1s)
+  expect played()[night.size + 3..] == night[..2]
+  expect tab.value("Listen from") == "1" and tab.is_visible("Listen to the night")
+}
