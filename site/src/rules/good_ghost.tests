@@ -3,6 +3,7 @@ import ./advice { condition_of, most_urgent }
 import ./floor_plan { destinations }
 import ./house { Weather }
 import ./night { Move, Night, steps_per_night }
+import ./nudge { is_lit }
 import ./outdoors { Windows }
 import ./sounds { Source }
 
@@ -37,7 +38,7 @@ pub fn next_move(night: Night, is_bold: Bool = false) -> Move? {
     :swelling | :no_longer_needed => :softer
     :needed => :louder
     :drowned if is_bold => :louder
-    :out_of_time => if night.is_on_pulse() { :nudge } else { none }
+    :out_of_time => if is_lit(night.elapsed_ms) { :nudge } else { none }
     else => :go_to(most_urgent(night) else try spare_job(night, is_bold))
   }
 }

@@ -3,6 +3,9 @@ import ./floor_plan { Walker }
 import ./hearing { Beat }
 import ./house { House, Weather, bars_per_night }
 import ./memory { Memory }
+import ./nudge {
+  Click, Clicks, forgives_a_double_click, puts_one_beat_right_per_pulse, records_each_lit_click,
+}
 import ./outdoors { Outdoors, Visit, Windows }
 import ./sleeper { Entry, Sleeper }
 import ./sounds { Mix, Source, hum_of, step_ms, steps_per_bar }
@@ -10,20 +13,9 @@ import ./thing { Thing }
 
 pub const steps_per_night = bars_per_night * steps_per_bar
 
-// The pulse comes twice a bar, and a nudge has to land near it. There's more room after it than
-// before, since sound takes a moment to reach the player.
-pub const pulse_ms = step_ms * steps_per_bar / 2
-const earliest_nudge_ms = 160
-const latest_nudge_ms = 260
-
-const double_click_ms = 500
-
 pub type Ending = dawn | gave_up
 
 pub type Move = go_to(Source) | hurry | softer | louder | stop | nudge | rescue | let_fade
-
-// A click on Nudge, and the pulse that it was nearest to.
-pub data Nudge { source: Source, at_ms: Size, pulse: Int, is_on_time: Bool }
 
 pub type Night {
   pub readonly house: House,
@@ -31,10 +23,7 @@ pub type Night {
   pub readonly sleeper: Sleeper,
   pub readonly walker: Walker = Walker(),
   pub readonly elapsed_ms: Size = 0,
-  // Each thing's latest lit click or bump.
-  pub readonly last_nudges: Map<Source, Nudge> = Map(),
-  // Every click on Nudge that was made while it was lit, whatever came of it.
-  lit_clicks: ProofOnly<List<Nudge>> = proof_only([]),
+  pub readonly clicks: Clicks = Clicks(),
 }
   claim @house.is_in_order()
   claim @sleeper.diary.size <= steps_per_night
@@ -51,20 +40,7 @@ pub type Night {
   claim every slot in 0..steps_per_bar { is_quiet_outside(@sleeper.memory.expected(slot)) }
   // While she both expects and hears its hum at four notches, a visitor never startles her.
   claim every entry in @sleeper.diary { hums_cover_visitors(entry.beat) }
-  // A thing's latest nudge is its latest lit click, or else a bump that came after that pulse.
-  claim every source, last in @last_nudges {
-    last.source == source
-      and last.at_ms <= @elapsed_ms
-      and (not last.is_on_time or @lit_clicks.has(last))
-  }
-  claim every click in @lit_clicks {
-    click.is_on_time
-      and click.at_ms >= click.pulse * pulse_ms - earliest_nudge_ms
-      and @last_nudges.get(click.source) is some(last)
-      and last.at_ms >= click.at_ms
-      and (last.at_ms > click.pulse * pulse_ms + latest_nudge_ms
-        or (last.is_on_time and last.pulse == click.pulse))
-  }
+  claim @clicks.are_no_later_than(@elapsed_ms)
 
 spec fn is_quiet_outside(mix: Mix) -> Bool {
   every source in Source.all {
@@ -133,7 +109,9 @@ pub fn Night.advance(edit self, ms: Size) {
 
   // Neither time nor a move changes the windows or what the visitors will do.
   claim identical(@outdoors, old @outdoors)
-  claim @lit_clicks == old @lit_clicks
+
+  // Time makes no click on Nudge, and forgets none.
+  claim @clicks == old @clicks
 
   // Time begins no fade and ends none, and takes one step off each for every step that she hears.
   claim every index, thing in @house.things {
@@ -229,28 +207,15 @@ pub fn Night.make(edit self, move: Move) {
     }
   }
 
-  spec is_click = move == :nudge and (old self).allows(move)
-  spec is_lit = is_click and (old self).is_on_pulse()
-  claim @lit_clicks == if is_lit { old @lit_clicks + [(old self).click()] } else { old @lit_clicks }
-
-  // A click within half a second of a lit one on the same thing is never a bump.
+  // Every move keeps the rules in nudge.stet.
+  spec click = (old self).click_for(move)
+  claim records_each_lit_click(click, old @clicks, @clicks)
   claim every index, thing in @house.things {
-    every click in old @lit_clicks {
-      if is_click and click.source == thing.source and @elapsed_ms - click.at_ms <= 500 {
-        thing.ringing == (old @house.things)[index].ringing
-      }
-    }
+    forgives_a_double_click(click, old @clicks, (old @house.things)[index], thing)
   }
 
-  // The first lit click of each pulse puts one of that thing's beats right, and no other move does.
   claim every index, thing in @house.things {
-    is_first = is_lit
-      and (old @walker).reached() == thing.source
-      and not any click in old @lit_clicks {
-        click.source == thing.source and click.pulse == @nearest_pulse()
-      }
-
-    thing.strays == (old @house.things)[index].strays - (if is_first { 1 } else { 0 })
+    puts_one_beat_right_per_pulse(click, old @clicks, (old @house.things)[index], thing)
   }
 
   if not @allows(move) { return }
@@ -261,7 +226,7 @@ pub fn Night.make(edit self, move: Move) {
     :softer => @house.thing(@reached()).turn_down()
     :louder => @house.thing(@reached()).turn_up()
     :stop => @house.thing(@reached()).turn_to(0)
-    :nudge => @nudge()
+    :nudge => @clicks.click_on(edit @house.thing(@reached()), @elapsed_ms)
     :rescue => @house.thing(@reached()).rescue()
     :let_fade => @house.thing(@reached()).let_fade()
   }
@@ -269,40 +234,12 @@ pub fn Night.make(edit self, move: Move) {
 
 fn Night.reached(self) -> Source { @walker.reached() else panic("nothing is in reach") }
 
-fn Night.click(self) -> Nudge {
-  Nudge {
-    source: @reached(),
-    at_ms: @elapsed_ms,
-    pulse: @nearest_pulse(),
-    is_on_time: @is_on_pulse(),
+spec fn Night.click_for(self, move: Move) -> Click? {
+  if move == :nudge and @allows(move) and @walker.reached() is some(source) {
+    Click { source, at_ms: @elapsed_ms }
+  } else {
+    none
   }
-}
-
-// A nudge off the pulse bumps the thing.
-fn Night.nudge(edit self) {
-  proved require @allows(:nudge)
-
-  nudge = @click()
-  if nudge.is_on_time { @lit_clicks = proof_only(@lit_clicks + [nudge]) }
-  is_repeat = @last_nudges.get(nudge.source) is some(last) and nudge.repeats(last)
-
-  // A lit click starts a new half second, even if its pulse has had its nudge.
-  if nudge.is_on_time or not is_repeat { @last_nudges[nudge.source] = nudge }
-  if is_repeat { return }
-  edit thing = @house.thing(nudge.source)
-  if nudge.is_on_time { thing.nudge() } else { thing.bump() }
-}
-
-// Each pulse puts only one beat right, and a miss just after a lit click or a bump does nothing.
-fn Nudge.repeats(self, last: Nudge) -> Bool {
-  if @is_on_time { return last.is_on_time and last.pulse == @pulse }
-  @at_ms - last.at_ms <= double_click_ms
-}
-
-pub fn Night.nearest_pulse(self) -> Int { (@elapsed_ms + pulse_ms / 2) / pulse_ms }
-
-pub fn Night.is_on_pulse(self) -> Bool {
-  -earliest_nudge_ms <= @elapsed_ms - @nearest_pulse() * pulse_ms <= latest_nudge_ms
 }
 
 // The night runs from 11 pm to 6 am, at five minutes a bar.

@@ -2,7 +2,8 @@
 import icons { Icon }
 import ../game
 import ../rules/advice { accustomed_level, condition_of, next_errand, summary, what_to_do }
-import ../rules/night { Move, pulse_ms }
+import ../rules/night { Move }
+import ../rules/nudge { is_lit, ms_past_pulse, pulse_ms }
 import ../rules/sounds { Source }
 import ../rules/thing { Thing, notch, top_level }
 
@@ -103,23 +104,21 @@ view Dial(held: Thing) {
 
 // Two lights slide together, and meet on each pulse.
 view NudgeButton(held: Thing) {
-  live pulse = game.tonight.nearest_pulse()
-  live gap = (game.tonight.elapsed_ms - @pulse * pulse_ms).abs()
-  live has_missed = game.tonight.last_nudges.get(held.source) is some(last)
-    and not last.is_on_time
-    and last.pulse >= @pulse - 1
+  live now_ms = game.tonight.elapsed_ms
+  live gap = ms_past_pulse(@now_ms).abs()
+  live has_just_bumped = game.tonight.clicks.has_just_bumped(held.source, @now_ms)
 
   inset = 50.0 - 92.0 * F64(@gap) / F64(pulse_ms)
 
   <button
     class="main-move nudge"
-    class.now={game.tonight.is_on_pulse()}
+    class.now={is_lit(@now_ms)}
     aria-label="Nudge"
     on.click={game.make(:nudge)}
   >
     <span class="light" style.left="{inset}%"></span>
     <span class="light" style.left="{100.0 - inset}%"></span>
-    if @has_missed {
+    if @has_just_bumped {
       "Bumped it! Wait for the lights to meet"
     } else {
       "Nudge it into time: {held.strays} to go"
