@@ -2,9 +2,9 @@
 import ./advice { Condition, condition_of, next_errand }
 import ./house { House }
 import ./memory { Memory }
-import ./night { Move, Night, time_at }
+import ./night { Move, Night }
 import ./sleeper { Sleeper }
-import ./sounds { Mix, Source, hum_of }
+import ./sounds { Mix, Source, hum_of, time_at }
 import ./staging { last_heard, open_night, thing_in, wait_in_calm, walk_in_calm }
 
 expect [392, 408, 424, 504, 512, 520].map(step => time_at(step))

@@ -1,12 +1,11 @@
 // One whole night: the house sounds, the sleeper listens, and the player goes from thing to thing.
 import ./floor_plan { Walker }
-import ./hearing { Beat }
 import ./house { House, Weather, bars_per_night }
 import ./memory { Memory }
 import ./nudge {
   Click, Clicks, forgives_a_double_click, puts_one_beat_right_per_pulse, records_each_lit_click,
 }
-import ./outdoors { Outdoors, Visit, Windows }
+import ./outdoors { Outdoors, Visit, Windows, hums_cover_visitors, is_quiet_outside }
 import ./sleeper { Entry, Sleeper }
 import ./sounds { Mix, Source, hum_of, step_ms, steps_per_bar }
 import ./thing { Thing }
@@ -41,24 +40,6 @@ pub type Night {
   // While she both expects and hears its hum at four notches, a visitor never startles her.
   claim every entry in @sleeper.diary { hums_cover_visitors(entry.beat) }
   claim @clicks.are_no_later_than(@elapsed_ms)
-
-spec fn is_quiet_outside(mix: Mix) -> Bool {
-  every source in Source.all {
-    if source.kind == :visitor { mix.level(source) <= 40 }
-  }
-}
-
-spec fn hums_cover_visitors(beat: Beat) -> Bool {
-  covers(beat, :radio, :owl) and covers(beat, :fan, :dog) and covers(beat, :furnace, :train)
-}
-
-spec fn covers(beat: Beat, hum: Source, visitor: Source) -> Bool {
-  if beat.expected.level(hum) >= 40 and beat.heard.level(hum) >= 40 {
-    beat.startle(visitor) == 0
-  } else {
-    true
-  }
-}
 
 // No call takes the player by surprise: its visitor has been announced for all of the last eight
 // bars.
@@ -240,11 +221,4 @@ spec fn Night.click_for(self, move: Move) -> Click? {
   } else {
     none
   }
-}
-
-// The night runs from 11 pm to 6 am, at five minutes a bar.
-pub fn time_at(step: Size) -> Text {
-  minutes = step * 5 / steps_per_bar
-  hour = (10 + minutes / 60) % 12 + 1
-  "{hour}:{(minutes % 60).zero_pad(2)} {if minutes < 60 { "pm" } else { "am" }}"
 }

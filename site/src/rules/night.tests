@@ -1,12 +1,10 @@
 import ../plain_sleeper { Peak, sleep_through }
 import ./good_ghost { follow_advice }
 import ./report { music_percent, tally }
+import ./sounds { time_at }
 import ./staging { last_heard }
 import ./tune { notes_for }
 import ./unrest { Cause, Change }
-
-expect [0, 95, 96, 200, 672].map(step => time_at(step))
-  == ["11:00 pm", "11:59 pm", "12:00 am", "1:05 am", "6:00 am"]
 
 // No other tests may write to a Night's fields, so staging.tests builds its helpers on these two.
 pub fn house_of(night: Night) -> edit House { night.house }

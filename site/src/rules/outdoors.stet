@@ -1,6 +1,7 @@
 // The visitors who come when the windows are open. All that they do is drawn at bedtime, so nothing
 // in the night can change it.
 import random { Rng }
+import ./hearing { Beat }
 import ./sounds { Loudness, Mix, Source, steps_per_bar }
 
 pub type Windows = shut | open
@@ -102,4 +103,22 @@ pub fn Outdoors.mixed_with(self, take sounds: Mix, step: Size) -> Mix {
   }
 
   sounds
+}
+
+pub spec fn is_quiet_outside(mix: Mix) -> Bool {
+  every source in Source.all {
+    if source.kind == :visitor { mix.level(source) <= 40 }
+  }
+}
+
+pub spec fn hums_cover_visitors(beat: Beat) -> Bool {
+  covers(beat, :radio, :owl) and covers(beat, :fan, :dog) and covers(beat, :furnace, :train)
+}
+
+spec fn covers(beat: Beat, hum: Source, visitor: Source) -> Bool {
+  if beat.expected.level(hum) >= 40 and beat.heard.level(hum) >= 40 {
+    beat.startle(visitor) == 0
+  } else {
+    true
+  }
 }

@@ -1,4 +1,4 @@
-import ./night { time_at }
+import ./sounds { time_at }
 
 fn Outdoors.steps_with(self, visitor: Source) -> List<Int> {
   List

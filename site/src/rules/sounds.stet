@@ -6,6 +6,13 @@ pub const steps_per_bar = 8
 // A step's place in its bar.
 pub type Slot = Int where 0 <= it < steps_per_bar
 
+// The night runs from 11 pm to 6 am, at five minutes a bar.
+pub fn time_at(step: Size) -> Text {
+  minutes = step * 5 / steps_per_bar
+  hour = (10 + minutes / 60) % 12 + 1
+  "{hour}:{(minutes % 60).zero_pad(2)} {if minutes < 60 { "pm" } else { "am" }}"
+}
+
 pub type Loudness = Int where 0 <= it <= 100
 
 pub table PitchRange | label: Str {

@@ -1,9 +1,10 @@
 // The night as a graph of how near Ida was to waking, with a numbered mark for each time she woke
 // or nearly did.
 import ../rules/mark_rows { rows_for }
-import ../rules/night { Night, steps_per_night, time_at }
+import ../rules/night { Night, steps_per_night }
 import ../rules/report { passages, players, stretches_awake, visits_begun }
 import ../rules/sleeper { Entry }
+import ../rules/sounds { time_at }
 import ../rules/stirs { Stir, percent_awake, stirring_unrest }
 
 const hours = ["11", "12", "1", "2", "3", "4", "5", "6"]

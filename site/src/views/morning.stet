@@ -2,11 +2,10 @@
 import icons { Icon }
 import ../game
 import ../picture/scene { Scene }
-import ../rules/night { time_at }
 import ../rules/outdoors { Visit }
 import ../rules/report { Star, music_percent, stars, tally, visits_begun }
 import ../rules/sleeper { Entry, Sleeper }
-import ../rules/sounds { steps_per_bar }
+import ../rules/sounds { steps_per_bar, time_at }
 import ../rules/stirs { Stir, percent_awake }
 import ./evening { title }
 import ./graph { MusicLanes, UnrestGraph }

@@ -1,8 +1,7 @@
 // The warning of a visit. It's there all night, so that the controls below it stay put, and so that
 // a screen reader hears it change.
 import ../game
-import ../rules/night { time_at }
-import ../rules/sounds { hum_of }
+import ../rules/sounds { hum_of, time_at }
 
 pub view Notice() {
   live visit = game.tonight.announced_visit()

@@ -1,7 +1,8 @@
 // The playhead on the morning's graph, and the choice of where to listen from.
 import browser
 import ../game
-import ../rules/night { steps_per_night, time_at }
+import ../rules/night { steps_per_night }
+import ../rules/sounds { time_at }
 import ./graph { across }
 
 // A browser has decided whether to scroll by the time that a finger has gone this many pixels.

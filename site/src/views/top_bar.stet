@@ -1,7 +1,7 @@
 // The title, the time of night and the awakenings so far.
 import icons { Icon }
 import ../game
-import ../rules/night { time_at }
+import ../rules/sounds { time_at }
 import ../rules/stirs { max_awakenings }
 
 pub view TopBar() {
