@@ -1,9 +1,8 @@
 // Playing by the keyboard.
 import widgets/shortcuts { Command, Keys, Listener }
 import ./game { Phase }
-import ./rules/advice { next_errand }
+import ./rules/advice { main_move, next_errand }
 import ./rules/floor_plan { destinations }
-import ./rules/night { Move }
 import ./rules/sounds { Source }
 
 pub table Shortcut | label: Str                             | keys: Keys {
@@ -29,9 +28,6 @@ table works_in(shortcut: Shortcut, phase: Phase) -> Bool {
   _      | _                   => false
 }
 
-// Space makes the first of these that's allowed, as the main button does.
-const main_moves: List<Move> = [:rescue, :nudge, :let_fade]
-
 var listener = Listener()
 
 pub fn press(event: KeyEvent) {
@@ -55,7 +51,8 @@ fn run(shortcut: Shortcut) {
     :next_thing => game.make(:go_to(neighbor(goal else :clock, 1)))
     :softer => game.make(:softer)
     :louder => game.make(:louder)
-    :act => game.make(main_moves.first_where(move => game.tonight.allows(move)) else return)
+    // Space does what the main button does, except hurry, which has a key of its own.
+    :act => if main_move(game.tonight) is some(move) and move != :hurry { game.make(move) }
     :stop => game.make(:stop)
     :pause => if game.phase == :paused { game.resume() } else { game.pause() }
     :mute => game.toggle_mute()

@@ -1,5 +1,5 @@
 // What each thing needs from the player, and how to say so.
-import ./night { Night }
+import ./night { Move, Night }
 import ./outdoors { call_loudness }
 import ./sleeper { faintest_voice }
 import ./sounds { Source, hum_of, steps_per_bar }
@@ -104,6 +104,16 @@ pub fn next_errand(night: Night) -> Source? {
     .max_by(hum => night.house.thing(hum).level)
 }
 
+// The move that the main button offers, for the thing that the ghost is at or heading for. It's
+// still offered once the night has ended, when no move is allowed, so that the button stays put.
+pub fn main_move(night: Night) -> Move? {
+  if night.walker.is_walking() { return :hurry }
+  thing = night.house.thing(try night.walker.goal)
+  if thing.countdown is not none { return :rescue }
+  if thing.is_out_of_time() { return :nudge }
+  if night.can_fade(thing) { :let_fade } else { none }
+}
+
 // These words can follow "The clock is".
 pub fn summary(source: Source, condition: Condition) -> Str {
   if source == :door and condition == :falling { "about to slam" } else { condition.words }
@@ -121,6 +131,8 @@ pub fn what_to_do(night: Night, source: Source) -> Text {
     :unfamiliar => "Give her a moment to get used to it before you change it again."
     :singing => "She knows it by heart, and it’s helping her sleep."
     :faint => "It’s too soft to join the music. Make it a notch louder."
+    // With the windows open, the game itself asks for the hum, so it also says how to get the music
+    // back. With them shut, the hum was the player's own idea, so it only says what that costs.
     :drowned if night.outdoors.windows == :open => "To bring it into the music, lower {hum_of(source.range).noun()}, or make this louder than it."
     :drowned => "A hum in the {range} range covers it, so it’s no part of the music."
     :no_longer_needed => "Its visitor has gone. Let it fade, and the music will come through."

@@ -1,7 +1,9 @@
 // The controls for whatever the player is standing at, or walking to.
 import icons { Icon }
 import ../game
-import ../rules/advice { accustomed_level, condition_of, next_errand, summary, what_to_do }
+import ../rules/advice {
+  accustomed_level, condition_of, main_move, next_errand, summary, what_to_do,
+}
 import ../rules/night { Move }
 import ../rules/nudge { is_lit, ms_past_pulse, pulse_ms }
 import ../rules/sounds { Source }
@@ -37,7 +39,6 @@ pub view Tending() {
 view Controls(source: Source) {
   live held = game.tonight.house.thing(source)
   live condition = condition_of(game.tonight, source)
-  live is_walking = game.tonight.walker.is_walking()
 
   <header class={source.range.name}>
     <h2>{source.label}</h2>
@@ -48,22 +49,28 @@ view Controls(source: Source) {
   </header>
   <p class="advice">{what_to_do(game.tonight, source)}</p>
   if source.kind != :accident and not @held.is_dormant { <Dial held={@held}/> }
-  if @is_walking {
-    <MoveButton move={:hurry} class="main-move">
+  <MainButton held={@held}/>
+}
+
+view MainButton(held: Thing) {
+  live move = main_move(game.tonight)
+
+  match @move {
+    some(:hurry) => <MoveButton move={:hurry} class="main-move">
       if game.tonight.walker.is_hurrying {
         "Slow to a tiptoe"
       } else {
         "Hurry, and let the floor squeak"
       }
     </MoveButton>
-  } else if @held.countdown is not none {
-    <MoveButton move={:rescue} class="main-move primary">
-      if source.kind == :accident { "Catch it" } else { "Keep it going" }
+    some(:rescue) => <MoveButton move={:rescue} class="main-move primary">
+      if held.source.kind == :accident { "Catch it" } else { "Keep it going" }
     </MoveButton>
-  } else if @held.is_out_of_time() {
-    <NudgeButton held={@held}/>
-  } else if @condition == :no_longer_needed {
-    <MoveButton move={:let_fade} class="main-move primary">"Let it fade"</MoveButton>
+    some(:nudge) => <NudgeButton held={held}/>
+    some(:let_fade) => <MoveButton move={:let_fade} class="main-move primary">
+      "Let it fade"
+    </MoveButton>
+    else => {}
   }
 }
 
