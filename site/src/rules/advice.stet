@@ -2,7 +2,7 @@
 import ./night { Move, Night }
 import ./outdoors { call_loudness }
 import ./sleeper { faintest_voice }
-import ./sounds { Source, hum_of, steps_per_bar }
+import ./sounds { Source, steps_per_bar }
 import ./thing { Thing, notch }
 
 // `is_trouble` marks the conditions that will disturb her if they're left alone. They come first,
@@ -55,7 +55,7 @@ pub fn condition_of(night: Night, source: Source) -> Condition {
 // The visitor that's coming or here, if this is the hum that covers it.
 fn visitor_to_cover(night: Night, source: Source) -> Source? {
   visitor = (try night.announced_visit()).visitor
-  if hum_of(visitor.range) == source { visitor } else { none }
+  if visitor.covering_hum() == source { visitor } else { none }
 }
 
 fn drowns(hum: Thing, rhythm: Thing) -> Bool {
@@ -99,7 +99,7 @@ pub fn next_errand(night: Night) -> Source? {
 
   // The visits are in order, so a tie goes to the hum whose visitor left first.
   night.outdoors.visits
-    .map(visit => hum_of(visit.visitor.range))
+    .map(visit => visit.visitor.covering_hum())
     .filter(hum => goal != hum and condition_of(night, hum) == :no_longer_needed)
     .max_by(hum => night.house.thing(hum).level)
 }
@@ -133,7 +133,7 @@ pub fn what_to_do(night: Night, source: Source) -> Text {
     :faint => "It’s too soft to join the music. Make it a notch louder."
     // With the windows open, the game itself asks for the hum, so it also says how to get the music
     // back. With them shut, the hum was the player's own idea, so it only says what that costs.
-    :drowned if night.outdoors.windows == :open => "To bring it into the music, lower {hum_of(source.range).noun()}, or make this louder than it."
+    :drowned if night.outdoors.windows == :open => "To bring it into the music, lower {source.covering_hum().noun()}, or make this louder than it."
     :drowned => "A hum in the {range} range covers it, so it’s no part of the music."
     :no_longer_needed => "Its visitor has gone. Let it fade, and the music will come through."
     :fading => "It’s dying away too slowly to disturb her. You can leave it now."

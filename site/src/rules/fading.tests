@@ -4,7 +4,7 @@ import ./house { House }
 import ./memory { Memory }
 import ./night { Move, Night }
 import ./sleeper { Sleeper }
-import ./sounds { Mix, Source, hum_of, time_at }
+import ./sounds { Mix, Source, time_at }
 import ./staging { last_heard, open_night, thing_in, wait_in_calm, walk_in_calm }
 
 expect [392, 408, 424, 504, 512, 520].map(step => time_at(step))
@@ -208,7 +208,7 @@ test "in a steady house, no fade raises her meter, even two at once with no musi
 
 test "nor does one that begins just as its visitor leaves, while she's still listening for it" {
   (visitor, level) = (each(Source.owl, Source.dog, Source.train), each(40, 50))
-  hum = hum_of(visitor.range)
+  hum = visitor.covering_hum()
   var house = House(:still, 1)
   house.thing(hum).turn_to(level)
   var ida = settled_in(house)

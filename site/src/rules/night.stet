@@ -7,7 +7,7 @@ import ./nudge {
 }
 import ./outdoors { Outdoors, Visit, Windows, hums_cover_visitors, is_quiet_outside }
 import ./sleeper { Entry, Sleeper }
-import ./sounds { Mix, Source, hum_of, step_ms, steps_per_bar }
+import ./sounds { Mix, Source, step_ms, steps_per_bar }
 import ./thing { Thing }
 
 pub const steps_per_night = bars_per_night * steps_per_bar
@@ -147,7 +147,7 @@ pub fn Night.can_fade(self, thing: Thing) -> Bool {
 fn Night.is_left_on(self, source: Source) -> Bool {
   diary = @sleeper.diary
   @outdoors.visits.any(
-    visit => hum_of(visit.visitor.range) == source
+    visit => visit.visitor.covering_hum() == source
       and visit.end() < diary.size
       and diary[visit.end()..].all(entry => entry.beat.heard.level(source) > 0)
   )
@@ -201,7 +201,7 @@ pub fn Night.make(edit self, move: Move) {
 
   if not @allows(move) { return }
   match move {
-    :go_to(source) if source.kind == :visitor => @walker.head_for(hum_of(source.range))
+    :go_to(source) if source.kind == :visitor => @walker.head_for(source.covering_hum())
     :go_to(source) => @walker.head_for(source)
     :hurry => @walker.toggle_hurry()
     :softer => @house.thing(@reached()).turn_down()

@@ -53,7 +53,10 @@ pub const source_count = Source.all.size
 // The source's name in the middle of a sentence.
 pub fn Source.noun(self) -> Text { "the {@label.lower_ascii()}" }
 
-pub table hum_of(range: PitchRange) -> Source {
+// The hum that can cover this source, which is the one in its pitch range.
+pub fn Source.covering_hum(self) -> Source { hum_of(@range) }
+
+table hum_of(range: PitchRange) -> Source {
   :high   => :radio
   :middle => :fan
   :low    => :furnace
