@@ -11,15 +11,8 @@ pub fn Memory.of(bar: [Mix; steps_per_bar]) -> Memory {
 pub fn Memory.expected(self, slot: Slot) -> Mix { @expectations[slot] }
 
 pub fn Memory.learn(edit self, slot: Slot, heard: Mix) {
-  // Whatever repeats, be it a sound or a silence, surprises her less each time.
-  claim every source: Source {
-    gap_before = ((old self).expected(slot).level(source) - heard.level(source)).abs()
-    gap = (@expected(slot).level(source) - heard.level(source)).abs()
-    is_repeat = heard.level(source) == (old @last_bar)[slot].level(source)
-    if is_repeat and gap_before > 0 { gap < gap_before } else { gap <= gap_before }
-  }
-
-  // A repeat closes at least two fifths of the gap, so nine of them close even the widest.
+  // Whatever repeats, be it a sound or a silence, surprises her less each time. A repeat closes at
+  // least two fifths of the gap, so nine of them close even the widest.
   claim every source: Source {
     gap_before = ((old self).expected(slot).level(source) - heard.level(source)).abs()
     gap = (@expected(slot).level(source) - heard.level(source)).abs()

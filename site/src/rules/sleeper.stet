@@ -231,7 +231,8 @@ proof fn marks_are_kept(stirs: Stirs, diary: [Entry], later_stirs: Stirs, later_
   spec now = diary.size
 
   require later_diary.size == now + 1 and later_diary[..now] == diary
-  require later_stirs.follows(stirs, now, later_diary[now].unrest)
+  require later_stirs.takes_in(stirs, now, later_diary[now].unrest)
+  require later_stirs.keeps_the_stirs_of(stirs, now, later_diary[now].unrest)
   require if stirs.current is some(stir) { lasts_until(stir, now - 1, diary) and stir.step < now }
 
   require every step in 0..now {

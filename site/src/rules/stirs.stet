@@ -50,18 +50,9 @@ pub fn Stirs.note(edit self, step: Int, unrest: Unrest) {
     @awakenings == old @awakenings
   }
 
-  // No near awakening is missed, understated or later forgotten.
-  claim if stirring_unrest <= unrest.total < waking_unrest {
-    @current is some(stir) and stir.unrest >= unrest.total
-  }
-
-  claim if unrest.total < waking_unrest and old @current is some(worst) {
-    @past_near_awakenings.has(worst) or (@current is some(stir) and stir.unrest >= worst.unrest)
-  }
-
-  claim every stir in old @past_near_awakenings { @past_near_awakenings.has(stir) }
-
-  claim @follows(old self, step, unrest.total)
+  // No stir is missed, understated or later forgotten.
+  claim @takes_in(old self, step, unrest.total)
+  claim @keeps_the_stirs_of(old self, step, unrest.total)
 
   // A near awakening is over just when she sinks under its spell's floor.
   claim @past_near_awakenings
@@ -104,17 +95,25 @@ pub spec fn spell_floor(peak: Int) -> Int {
   if peak >= 700 { 500 } else { 400 }
 }
 
-// No stir has been lost unless this step is a higher peak of the same spell, and if she's half
-// awake or more, then this step is a peak or the spell has had a higher one.
-pub spec fn Stirs.follows(self, earlier: Stirs, step: Int, unrest: Int) -> Bool {
-  has_new_peak = any stir in @all() { stir.step == step and stir.unrest == unrest }
-  (every stir in earlier.all() {
-    @all().has(stir)
-      or (earlier.current == stir and has_new_peak and unrest >= stir.unrest and unrest >= 400)
-  })
-    and (unrest < 500
-      or has_new_peak
-      or (earlier.current is some(stir) and @all().has(stir) and stir.unrest >= unrest))
+// If she's half awake or more, either this step is a peak, or the stir that was already going goes
+// on and is at least as high.
+pub spec fn Stirs.takes_in(self, earlier: Stirs, step: Int, unrest: Int) -> Bool {
+  is_under_a_peak = earlier.current is some(stir) and @current == stir and stir.unrest >= unrest
+  if unrest >= 500 { @peaks_at(step, unrest) or is_under_a_peak } else { true }
+}
+
+// No stir is lost, except that the one that was going gives way to a peak that's at least as high.
+pub spec fn Stirs.keeps_the_stirs_of(self, earlier: Stirs, step: Int, unrest: Int) -> Bool {
+  every stir in earlier.all() {
+    is_overtaken = earlier.current == stir and @peaks_at(step, unrest) and unrest >= stir.unrest
+    @all().has(stir) or is_overtaken
+  }
+}
+
+// Whether this step is the latest awakening, or else the peak of the stir that's going.
+spec fn Stirs.peaks_at(self, step: Int, unrest: Int) -> Bool {
+  latest = if unrest >= 1000 { @awakenings.last() } else { @current }
+  latest is some(stir) and stir.step == step and stir.unrest == unrest
 }
 
 pub fn Stirs.near_awakenings(self) -> List<Stir> {
