@@ -1,5 +1,6 @@
 @import "stet/look";
 
+/* This is --candle, spelled out because the palette is worked out at build time. */
 @palette { color: #f5c777 }
 
 /* It is always night here, so the page has only dark colors. */
@@ -9,6 +10,7 @@
   --card: #161936;
   --popover: #161936;
   --border: #2e3360;
+  --faint-border: #23274c;
   --secondary: #2a2f5c;
   --muted: #2a2f5c;
   --accent: #323868;
@@ -32,7 +34,7 @@ button { touch-action: manipulation }
 
 .panel {
   display: flex; flex-direction: column; gap: 0.45rem; min-width: 0; padding: 0.7rem 0.95rem;
-  border: 1px solid #23274c; border-radius: 14px; background: var(--card);
+  border: 1px solid var(--faint-border); border-radius: 14px; background: var(--card);
 }
 
 .stir-number {

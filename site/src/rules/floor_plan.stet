@@ -2,6 +2,7 @@
 // picture's units.
 import ./sounds { Source }
 
+// app.css has these too, as --house-shape.
 pub const width = 900.0
 pub const height = 688.0
 

@@ -8,7 +8,7 @@ h2 { font-size: 1.45rem }
 .nights button { display: grid; grid-template-columns: 1fr auto; gap: 0; padding: 0.45rem 0.8rem; border: 1px solid var(--border); border-radius: 10px; text-align: left }
 .nights small { grid-column: 1 }
 .nights button:hover { background: #ffffff0c }
-.nights button[aria-pressed=true] { border-color: var(--candle); background: #f5c77716 }
+.nights button[aria-pressed=true] { border-color: var(--candle); background: color-mix(in srgb, var(--candle) 8.6%, transparent) }
 small { color: var(--muted-foreground) }
 .windows { display: grid }
 .begin { width: 100%; height: 2.9rem; font-size: 1rem }

@@ -9,6 +9,7 @@ svg { grid-row: span 3; align-self: center; border-radius: 50%; background: #d9d
 .reason { min-height: 2lh; color: var(--muted-foreground); font-size: 0.82rem; line-height: 1.15 }
 .awake .reason { color: var(--alarm) }
 
+/* On a phone that's on its side, as in app.css, her panel shrinks to leave room for the controls. */
 @media (max-height: 30rem) and (min-width: 35rem) {
   .gauge { grid-template-columns: 3rem 1fr; gap: 0.15rem 0.6rem; padding: 0.25rem 0.6rem }
   h2 { font-size: 1rem }

@@ -2,7 +2,7 @@
 .frame { display: flex; flex: 1; container-type: inline-size }
 .graph { position: relative; flex: 1; min-height: var(--graph-height, 4.75rem); margin-block: calc(0.45rem + var(--lift)) 1.1rem }
 svg { position: absolute; inset: 0; width: 100%; height: 100% }
-polygon { fill: #f5c77726 }
+polygon { fill: color-mix(in srgb, var(--candle) 14.9%, transparent) }
 
 /* On a phone the mark hides nearly all of a stretch's line, so the stretch is filled in solid. */
 .lying-awake { fill: var(--alarm); fill-opacity: 0.7 }

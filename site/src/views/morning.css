@@ -22,7 +22,7 @@ li { display: flex; align-items: center; gap: 0.6rem; margin: 0 }
 .tape > :global(:not(.reel)) { pointer-events: none }
 .tape :global(.mark) { pointer-events: auto }
 
-.stirs li, .visits li { padding: 0.4rem 0; border-top: 1px solid #23274c; line-height: 1.25 }
+.stirs li, .visits li { padding: 0.4rem 0; border-top: 1px solid var(--faint-border); line-height: 1.25 }
 .stirs div, .visits p { flex: 1 }
 .visits-title { margin-top: 0.5rem }
 
